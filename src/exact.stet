@@ -1,0 +1,78 @@
+// Decimal arithmetic that never rounds unless it's asked to.
+//
+// A float is taken to mean the decimal that it prints as, since that's the number a reader sees. So
+// 0.3 is exactly three times 0.1 here, which it isn't in floats, and nothing can overflow.
+
+import big { Integer }
+
+// The number digits / 10^places.
+pub data Exact { digits: Integer, places: Size }
+
+pub fn Exact.of(value: F64) -> Exact {
+  require value.is_finite()
+
+  printed = "{value}"  // As in "-12.5", "1.5e-7" or "1e+21".
+  (mantissa, exponent_text) = printed.cut('e')
+  (whole, fraction_text) = mantissa.cut('.')
+  fraction = fraction_text else ""
+  digits = Integer.parse_decimal(whole + fraction) else panic("a finite float prints as digits")
+  exponent = (exponent_text else "0").to_int() else panic("a float's exponent is a number")
+  places = fraction.size - exponent
+  if places < 0 { return Exact { digits: shifted(digits, -places), places: 0 } }
+  Exact { digits, places }
+}
+
+pub fn Exact.whole(number: Int) -> Exact { Exact { digits: Integer.from_int(number), places: 0 } }
+
+pub fn Exact.is_zero(self) -> Bool { @digits.is_zero() }
+
+// Unlike ==, this takes 1.5 and 1.50 to be the same.
+pub fn Exact.equals(self, other: Exact) -> Bool { @compare(other) == 0 }
+
+pub fn Exact.is_below(self, other: Exact) -> Bool { @compare(other) < 0 }
+
+fn Exact.compare(self, other: Exact) -> Int {
+  shifted(@digits, other.places).compare(shifted(other.digits, @places))
+}
+
+pub fn Exact.plus(self, other: Exact) -> Exact {
+  places = max(@places, other.places)
+  Exact { digits: @digits_at(places).add(other.digits_at(places)), places }
+}
+
+pub fn Exact.distance_to(self, other: Exact) -> Exact {
+  places = max(@places, other.places)
+  Exact { digits: @digits_at(places).sub(other.digits_at(places)).abs(), places }
+}
+
+pub fn Exact.times(self, other: Exact) -> Exact {
+  Exact { digits: @digits.mul(other.digits), places: @places + other.places }
+}
+
+pub fn Exact.times_int(self, factor: Int) -> Exact {
+  Exact { digits: @digits.mul_int(factor), places: @places }
+}
+
+// A tie is rounded away from zero.
+pub fn Exact.divided_by(self, divisor: Exact, places: Size) -> Exact {
+  dividend = shifted(@digits, divisor.places + places)
+  digits = dividend.div_rounded(shifted(divisor.digits, @places), :half_up)
+    else panic("the divisor isn't zero")
+  Exact { digits, places }
+}
+
+pub fn Exact.rounded(self, places: Size) -> Exact { @divided_by(Exact.whole(1), places) }
+
+// Writes the number with all of its places, and no sign, as in "1,234.50".
+pub fn Exact.unsigned_text(self) -> Text {
+  digits = @digits.magnitude.decimal().pad_start(@places + 1, '0')
+  point = digits.size - @places
+  whole = digits[..point].with_commas()
+  if @places == 0 { whole } else { "{whole}.{digits[point..]}" }
+}
+
+fn Exact.digits_at(self, places: Size) -> Integer { shifted(@digits, places - @places) }
+
+fn shifted(digits: Integer, zeros: Size) -> Integer {
+  if zeros == 0 { digits } else { digits.mul(Integer.from_int(10).pow(zeros)) }
+}
