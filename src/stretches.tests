@@ -1,0 +1,39 @@
+import ./samples { monthly }
+
+// A broken stretch is written with a tilde.
+fn outline(values: [F64?], thresholds: Thresholds = Thresholds {}) -> Text {
+  divide(monthly(values), thresholds)
+    .map(stretch => "{stretch.start}{if stretch.is_unbroken { "-" } else { "~" }}{stretch.end}")
+    .join(" ")
+}
+
+test "a series is divided where it turns" {
+  expect outline([1.0, 2.0, 3.0, 1.0, 1.0, 1.0, 4.0]) == "0-2 2-3 3-5 5-6"
+}
+
+test "a gap ends a stretch, and a lone value is in none" {
+  expect outline([1.0, 2.0, none, 3.0, none, 4.0, 5.0]) == "0-1 5-6"
+  expect outline([50.0, 100.0, 99.0, none, 120.0]) == "0-1 1-2"
+  expect outline([1.0]) == "" and outline([]) == ""
+}
+
+test "a slight, brief setback or pause doesn't end a trend that resumes" {
+  expect outline([50.0, 100.0, each(99.0, 100.0), 120.0]) == "0~3"
+  expect outline([120.0, 100.0, each(101.0, 100.0), 50.0]) == "0~3"
+}
+
+test "a setback ends a trend if it's large or long, undoes it, or isn't overcome" {
+  expect outline([50.0, 100.0, 95.0, 120.0]) == "0-1 1-2 2-3"
+  expect outline([50.0, 100.0, 100.0, 100.0, 120.0]) == "0-1 1-3 3-4"
+  expect outline([99.0, 100.0, 98.0, 120.0]) == "0-1 1-2 2-3"
+  expect outline([50.0, 100.0, 99.0, 100.0]) == "0-1 1-2 2-3"
+}
+
+test "the user's thresholds say which setbacks are slight" {
+  expect outline([50.0, 100.0, 99.0, 120.0], Thresholds { slight_below: 0.0 }) == "0-1 1-2 2-3"
+  expect outline([-50.0, -10.0, -11.0, 0.0], Thresholds { measure: :amount }) == "0~3"
+}
+
+test "a steady stretch holds nothing but equal values" {
+  expect outline([100.0, 100.0, 100.1, 100.0]) == "0-1 1-2 2-3"
+}
