@@ -1,4 +1,5 @@
-// Series for the other tests to use.
+// Helpers for the other tests.
+import ./facts { Fact }
 import ./series { Point }
 
 const months: List<Text> = [
@@ -7,4 +8,20 @@ const months: List<Text> = [
 
 pub fn monthly(values: [F64?]) -> List<Point> {
   List.filled_by(values.size, at => Point { label: months[at % 12], value: values[at] })
+}
+
+// Writes each fact's kind and positions.
+pub fn outline(found: [Fact]) -> Text {
+  found.map(fact => "{kind_of(fact)} {fact.positions()}").join("; ")
+}
+
+fn kind_of(fact: Fact) -> Text {
+  match fact {
+    :overall(_) => "overall"
+    :stretch(_) => "stretch"
+    :extremes(_) => "extremes"
+    :constant(_) => "constant"
+    :missing(_) => "missing"
+    :no_data(_) => "no_data"
+  }
 }

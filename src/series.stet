@@ -12,10 +12,6 @@ pub fn value_at(points: [Point], position: Size) -> F64 {
   points[position].value else panic("only a recorded value is asked for")
 }
 
-pub fn recorded_positions(points: [Point]) -> List<Size> {
-  positions_where(points, point => point.value is not none)
-}
-
 pub fn missing_positions(points: [Point]) -> List<Size> {
   positions_where(points, point => point.value is none)
 }

@@ -17,4 +17,3 @@ test "values that are only close don't tie, and the two zeros do" {
 expect extremes(monthly([])) is none
 expect extremes(monthly([none, none])) is none
 expect missing_positions(monthly([none, 0.0, none])) == [0, 2]
-expect recorded_positions(monthly([none, 0.0, none])) == [1]

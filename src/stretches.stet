@@ -11,6 +11,10 @@ pub data Stretch {
   is_unbroken: Bool,
 }
 
+pub fn Stretch.positions(self) -> List<Size> {
+  List.filled_by(@end - @start + 1, offset => Size(@start + offset))
+}
+
 // Every step from one recorded value to the next belongs to one stretch. No stretch crosses a gap.
 pub fn divide(points: [Point], thresholds: Thresholds) -> List<Stretch> {
   var found = List<Stretch>(), start: Size = 0

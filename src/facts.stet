@@ -1,0 +1,64 @@
+// Finds what can be said of a series.
+
+import ./change { Change, Thresholds }
+import ./series { Extremes, Level, Point, value_at }
+import ./stretches { Stretch }
+
+pub type Fact =
+  // From the first recorded value to the last, when several stretches and no gaps lie between them.
+  | overall(Trend)
+  | stretch(Trend)
+  | extremes(Extremes)
+  // All the recorded values are the same, and no one stretch says so.
+  | constant(Level)
+  // The positions that have no value, when some others do.
+  | missing(List<Size>)
+  // All the positions, when none has a value.
+  | no_data(List<Size>)
+
+pub data Trend { stretch: Stretch, change: Change }
+
+// The positions that support a fact, in order.
+pub fn Fact.positions(self) -> List<Size> {
+  match self {
+    :overall(trend) | :stretch(trend) => trend.stretch.positions()
+    :extremes(extremes) => (extremes.highest.positions + extremes.lowest.positions).sorted()
+    :constant(level) => level.positions
+    :missing(positions) | :no_data(positions) => positions
+  }
+}
+
+pub fn find(points: [Point], thresholds: Thresholds) -> List<Fact> {
+  missing = series.missing_positions(points)
+  extremes = series.extremes(points) else return [:no_data(missing)]
+  parts = stretches.divide(points, thresholds)
+  whole = recorded_span(points)
+
+  var found = parts.map(part => Fact.stretch(trend_over(points, part, thresholds)))
+  if whole is some(span) and parts.size > 1 {
+    found.push(:overall(trend_over(points, span, thresholds)))
+  }
+
+  if extremes.highest.value > extremes.lowest.value {
+    found.push(:extremes(extremes))
+  } else if whole is none {
+    found.push(:constant(extremes.highest))
+  }
+
+  if not missing.is_empty() { found.push(:missing(missing)) }
+  found
+}
+
+// From the first recorded value to the last, unless they're the same point or a gap parts them.
+fn recorded_span(points: [Point]) -> Stretch? {
+  start = try points.find_where(point => point.value is not none)
+  end = try points.find_last_where(point => point.value is not none)
+  if start == end or points[start..end].any(point => point.value is none) { return none }
+  Stretch { start, end, is_unbroken: false }
+}
+
+fn trend_over(points: [Point], stretch: Stretch, thresholds: Thresholds) -> Trend {
+  from = value_at(points, stretch.start)
+  to = value_at(points, stretch.end)
+  Trend { stretch, change: Change.between(from, to, thresholds) }
+}
