@@ -31,7 +31,8 @@ pub fn Exact.equals(self, other: Exact) -> Bool { @compare(other) == 0 }
 
 pub fn Exact.is_below(self, other: Exact) -> Bool { @compare(other) < 0 }
 
-fn Exact.compare(self, other: Exact) -> Int {
+// Returns -1, 0 or 1, as this number is less than, equal to or greater than the other.
+pub fn Exact.compare(self, other: Exact) -> Int {
   shifted(@digits, other.places).compare(shifted(other.digits, @places))
 }
 

@@ -50,7 +50,7 @@ pub fn find(points: [Point], thresholds: Thresholds) -> List<Fact> {
 }
 
 // From the first recorded value to the last, unless they're the same point or a gap parts them.
-fn recorded_span(points: [Point]) -> Stretch? {
+pub fn recorded_span(points: [Point]) -> Stretch? {
   start = try points.find_where(point => point.value is not none)
   end = try points.find_last_where(point => point.value is not none)
   if start == end or points[start..end].any(point => point.value is none) { return none }

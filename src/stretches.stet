@@ -11,8 +11,10 @@ pub data Stretch {
   is_unbroken: Bool,
 }
 
+pub fn Stretch.steps(self) -> Int { @end - @start }
+
 pub fn Stretch.positions(self) -> List<Size> {
-  List.filled_by(@end - @start + 1, offset => Size(@start + offset))
+  List.filled_by(@steps() + 1, offset => Size(@start + offset))
 }
 
 // Every step from one recorded value to the next belongs to one stretch. No stretch crosses a gap.

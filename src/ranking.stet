@@ -1,0 +1,84 @@
+// Decides which facts matter most, and the order in which the chosen ones are told.
+
+import ./change { amount_of }
+import ./exact { Exact }
+import ./facts { Fact, Trend }
+import ./series { Point }
+import ./stretches { Stretch }
+
+// From the most important to the least.
+type Tier = headline | extremes | caveat | detail | repetition
+
+// The box that a chart of the series would fill.
+data Frame { width: Int, height: Exact, recorded: Stretch? }
+
+// Within a tier, the heavier fact wins, and then the one that starts later.
+data Standing { tier: Tier, weight: Exact = Exact.whole(0), start: Size = 0 }
+
+// Sorts the facts of a series, best first.
+pub fn rank(found: [Fact], points: [Point]) -> List<Fact> {
+  frame = Frame.around(points)
+  standings = found.map(fact => standing_of(fact, frame))
+  var order = List.filled_by(found.size, index => index)
+  order.sort_with((a, b) => standings[a].outranks(standings[b]))
+  order.map(index => found[index])
+}
+
+// Takes the best of the ranked facts, and puts them in the order that they're read.
+pub fn fit(ranked: [Fact], room: Size) -> List<Fact> {
+  ranked.first_items(room).sorted_by(reading_order)
+}
+
+fn reading_order(fact: Fact) -> (Int, Int) {
+  match fact {
+    :overall(_) | :constant(_) | :no_data(_) => (0, 0)
+    :stretch(trend) => (1, trend.stretch.start)
+    :extremes(_) => (2, 0)
+    :missing(_) => (3, 0)
+  }
+}
+
+fn standing_of(fact: Fact, frame: Frame) -> Standing {
+  match fact {
+    :overall(trend) | :stretch(trend) => standing_of_trend(trend, frame)
+    :extremes(_) => {
+      // The trend over the whole series names its two ends already.
+      is_told = frame.recorded is some(span) and fact.positions() == [span.start, span.end]
+      Standing { tier: if is_told { :repetition } else { :extremes } }
+    }
+    :constant(_) | :no_data(_) => Standing { tier: :headline }
+    :missing(_) => Standing { tier: :caveat }
+  }
+}
+
+fn standing_of_trend(trend: Trend, frame: Frame) -> Standing {
+  width = trend.stretch.steps()
+  height = amount_of(trend.change.from, trend.change.to)
+
+  // A series that soared and fell back isn't summed up by the small change between its ends.
+  is_whole = frame.recorded is some(span) and width == span.steps()
+  is_headline = is_whole and not height.times_int(2).is_below(frame.height)
+
+  // Its share of the frame's height plus its share of the width, over their common denominator.
+  weight = height.times_int(frame.width).plus(frame.height.times_int(width))
+  Standing {
+    tier: if is_headline { :headline } else { :detail },
+    weight,
+    start: trend.stretch.start,
+  }
+}
+
+fn Frame.around(points: [Point]) -> Frame {
+  height = series.extremes(points).map(both => amount_of(both.lowest.value, both.highest.value))
+  Frame {
+    width: points.size - 1,
+    height: height else Exact.whole(0),
+    recorded: facts.recorded_span(points),
+  }
+}
+
+fn Standing.outranks(self, other: Standing) -> Bool {
+  if @tier != other.tier { return Int(@tier) < Int(other.tier) }
+  by_weight = @weight.compare(other.weight)
+  by_weight > 0 or (by_weight == 0 and @start > other.start)
+}
