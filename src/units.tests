@@ -1,0 +1,25 @@
+fn written(value: F64, unit: Unit) -> Text { write(Exact.of(value), unit) }
+
+expect written(-1234.5, Unit { prefix: "$", places: 2 }) == "-$1,234.50"
+expect written(-0.0, Unit { suffix: "°C" }) == "0°C"
+expect written(3.14159, Unit {}) == "3.14159"
+expect written(3.14159, Unit { places: 2 }) == "about 3.14"
+
+test "only one of something is singular" {
+  visits = Unit { suffix: " visits", singular_suffix: " visit" }
+  expect [0.0, 1.0, 1.5].map(value => written(value, visits))
+    == ["0 visits", "1 visit", "1.5 visits"]
+}
+
+test "rounding never makes a number look like zero, or like the one beside it" {
+  whole = Unit { places: 0 }
+  expect written(0.0042, whole) == "about 0.004"
+  expect write_pair(Exact.of(3.012), Exact.of(3.04), whole) == ("about 3.01", "3.04")
+  expect write_pair(Exact.of(3.2), Exact.of(3.2), whole) == ("about 3", "about 3")
+}
+
+test "two values are written alike only if they're equal" (a: F64, b: F64, places: u8?) {
+  if not (a.is_finite() and b.is_finite()) { return }
+  (first, second) = write_pair(Exact.of(a), Exact.of(b), Unit { places })
+  expect (first.trim_prefix("about ") == second.trim_prefix("about ")) == (a == b)
+}
