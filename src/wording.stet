@@ -1,0 +1,58 @@
+// The user's choice of words, and the grammar around them.
+
+import unicode
+import ./series { Point }
+
+pub type LabelCount = Int where it >= 1
+
+pub data Wording {
+  // As it's written in the middle of a sentence.
+  subject: Text = "the value",
+  is_plural: Bool = false,
+  // Verbs in the past tense.
+  rose: Text = "rose",
+  fell: Text = "fell",
+  held_steady: Text = "held steady",
+  // Either adverb may be empty, to leave it out.
+  slightly: Text = "slightly",
+  sharply: Text = "sharply",
+  // Goes before a label, as in "in May", "on Monday" or "at noon".
+  preposition: Text = "in",
+  // How many ties or gaps a sentence names before it counts the rest.
+  max_labels: LabelCount = 3,
+}
+
+// Names the positions, as in "May, July and 2 other points".
+pub fn list_points(positions: [Size], points: [Point], most: LabelCount) -> Text {
+  named = positions.first_items(most)
+  list_with_others(named.map(position => points[position].label), positions.size - named.size)
+}
+
+// The same, but neighbors are named together, as in "May and July to October".
+pub fn list_runs(positions: [Size], points: [Point], most: LabelCount) -> Text {
+  var names = List<Text>(), next: Size = 0
+  while next < positions.size and names.size < most {
+    first = positions[next]
+    next += 1
+    while next < positions.size and positions[next] == positions[next - 1] + 1 { next += 1 }
+    last = positions[next - 1]
+    label = points[first].label
+    names.push(if first == last { label } else { "{label} to {points[last].label}" })
+  }
+
+  list_with_others(names, positions.size - next)
+}
+
+fn list_with_others(take names: List<Text>, others: Int) -> Text {
+  if others > 0 { names.push(others.with_noun("other point", "other points")) }
+  last = names.pop() else panic("a list names at least one point")
+  if names.is_empty() { last } else { "{names.join(", ")} and {last}" }
+}
+
+// A first word that has a capital already, such as "pH" or "iPhone", is left as it's spelled.
+pub fn as_sentence(clause: Str) -> Text {
+  (first_word, _) = clause.cut(' ')
+  if first_word.chars.any(letter => unicode.is_upper(letter)) { return "{clause}." }
+  initial = clause.chars.first() else panic("a clause isn't empty")
+  "{unicode.title_char(initial)}{clause[initial.utf8_size()..]}."
+}
