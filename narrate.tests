@@ -1,0 +1,115 @@
+import ./src/samples { monthly }
+
+fn paragraph(values: [F64?], options: Options = Options {}) -> Text {
+  describe(monthly(values), options).text()
+}
+
+fn headline(values: [F64?], options: Options = Options {}) -> Text {
+  paragraph(values, Options { ..options, max_sentences: 1 })
+}
+
+test "each sentence comes with its positions" {
+  options = Options {
+    wording: Wording { subject: "sales", is_plural: true },
+    unit: Unit { prefix: "$" },
+  }
+
+  described = describe(monthly([100.0, 150.0, 200.0, 160.0]), options)
+  expect described.sentences.map(sentence => "{sentence.text} {sentence.positions}") == [
+    "Overall, sales rose sharply, by 60%, from $100 in Jan to $160 in Apr. [0, 1, 2, 3]",
+    "They doubled from $100 in Jan to $200 in Mar. [0, 1, 2]",
+    "They then fell sharply, by 20%, from $200 in Mar to $160 in Apr. [2, 3]",
+    "They were highest in Mar, at $200, and lowest in Jan, at $100. [0, 2]",
+  ]
+}
+
+test "a change is worded by its size" {
+  expect headline([100.0, 110.0]) == "The value rose by 10% from 100 in Jan to 110 in Feb."
+  expect headline([30.0, 29.0])
+    == "The value fell slightly, by about 3.3%, from 30 in Jan to 29 in Feb."
+  expect headline([0.1, 0.3]) == "The value tripled from 0.1 in Jan to 0.3 in Feb."
+  expect headline([1e4, 19_999.0]).starts_with("The value rose sharply, by more than 99.9%, ")
+  expect headline([1e4, 10_001.0]).starts_with("The value rose slightly, by less than 0.1%, ")
+  expect headline([7.0, 7.0, 7.0]) == "The value held steady at 7 from Jan to Mar."
+}
+
+test "a setback within a stretch is admitted" {
+  expect headline([200.0, 150.0, 151.0, 100.0])
+    == "The value halved from 200 in Jan to 100 in Apr, though not at every step."
+}
+
+test "a series that comes back isn't called steady" {
+  expect paragraph([5.0, 9.0, 5.0])
+    .starts_with("The value stood at 5 in Jan and again in Mar, but varied in between.")
+}
+
+test "a change from zero or below has no percentage, even if the unit is one" {
+  rate = Options { unit: Unit { suffix: "%" } }
+  expect headline([0.0, 5.0], rate) == "The value rose from 0% in Jan to 5% in Feb."
+  expect headline([-2.0, -4.0], rate) == "The value fell from -2% in Jan to -4% in Feb."
+}
+
+test "ties are acknowledged, and all have their positions even when some aren't named" {
+  points = monthly([9.0, 1.0, 9.0, 1.0, 9.0, 9.0, 9.0])
+  sentence = describe(points, Options { max_sentences: 1 }).sentences[0]
+  expect sentence.positions == [0, 1, 2, 3, 4, 5, 6]
+  expect sentence.text
+    == "The value was highest in Jan, Mar, May and 2 other points, tied at 9, "
+      + "and lowest in Feb and Apr, tied at 1."
+}
+
+test "nothing is said across a gap" {
+  expect describe(monthly([1.0, 2.0, none, none, 3.0, 9.0])).sentences.map(each => each.text) == [
+    "The value doubled from 1 in Jan to 2 in Feb.",
+    "It tripled from 3 in May to 9 in Jun.",
+    "Among the recorded values, it was highest in Jun, at 9, and lowest in Jan, at 1.",
+    "Data is missing for Mar to Apr.",
+  ]
+}
+
+test "a series with little or no data still gets a sentence" {
+  expect paragraph([]) == "There is no data for the value."
+  expect paragraph([none, none]) == "There is no data for the value."
+  expect paragraph([4.0]) == "The value stood at 4 in Jan, the only recorded value."
+  expect headline([4.0, none, 4.0])
+    == "The value stood at 4 in Jan and Mar, the only recorded values."
+}
+
+test "the user's words, units and thresholds are used" {
+  options = Options {
+    wording: Wording {
+      subject: "the lake",
+      rose: "warmed",
+      fell: "cooled",
+      held_steady: "stayed",
+      slightly: "",
+      sharply: "fast",
+      preposition: "during",
+    },
+    thresholds: Thresholds { slight_below: 2.0, sharp_from: 8.0, measure: :amount },
+    unit: Unit { suffix: "°C" },
+    change_unit: Unit { suffix: " degrees", singular_suffix: " degree" },
+  }
+
+  expect headline([8.0, 16.0], options)
+    == "The lake warmed fast, by 8 degrees, from 8°C during Jan to 16°C during Feb."
+  expect headline([0.0, -1.0], options)
+    == "The lake cooled by 1 degree from 0°C during Jan to -1°C during Feb."
+  expect headline([4.0, 4.0], options) == "The lake stayed at 4°C from Jan to Feb."
+}
+
+test "input that can't be described is refused" {
+  expect paragraph([1.0, each(F64.nan(), F64.infinity(), -F64.infinity())]) fails :not_finite(1)
+  expect describe([Point { label: " ", value: 1.0 }]) fails :blank_label(0)
+}
+
+test "thresholds that make no sense are refused" {
+  thresholds = each(
+    Thresholds { slight_below: -1.0 },
+    Thresholds { slight_below: 21.0 },
+    Thresholds { slight_below: F64.nan() },
+    Thresholds { sharp_from: F64.infinity() },
+  )
+
+  expect paragraph([1.0], Options { thresholds }) fails :bad_thresholds
+}

@@ -1,0 +1,110 @@
+// Puts each fact into English. Nothing here decides what's true.
+
+import ./change { Change, Percent, amount_of }
+import ./exact { Exact }
+import ./facts { Fact, Trend }
+import ./series { Extremes, Level, Point }
+import ./units { Unit }
+import ./wording { Wording, as_sentence, list_points, list_runs }
+
+pub data Writer { points: [Point], wording: Wording, unit: Unit, change_unit: Unit? }
+
+// `earlier` has the facts that the paragraph has told so far.
+pub fn Writer.sentence(self, fact: Fact, earlier: [Fact]) -> Text {
+  pronoun = if @wording.is_plural { "they" } else { "it" }
+  subject: Text = if earlier.is_empty() { @wording.subject } else { pronoun }
+  as_sentence(match fact {
+    :overall(trend) => @overall(subject, trend)
+    :stretch(trend) =>
+      @stretch(if continues(trend, earlier) { "{subject} then" } else { subject }, trend)
+    :extremes(extremes) => @extremes(subject, extremes)
+    :constant(level) => @constant(subject, level)
+    :missing(positions) =>
+      "data is missing for {list_runs(positions, @points, @wording.max_labels)}"
+    :no_data(_) => "there is no data for {@wording.subject}"
+  })
+}
+
+// "Then" would hide a gap, or a stretch that was left out, so it only joins stretches that touch.
+fn continues(trend: Trend, earlier: [Fact]) -> Bool {
+  earlier.last() is some(:stretch(previous)) and previous.stretch.end == trend.stretch.start
+}
+
+fn Writer.overall(self, subject: Str, trend: Trend) -> Text {
+  if trend.change.direction != :flat { return "overall, {subject} {@movement(trend)}" }
+  ends = "{@when(trend.stretch.start)} and again {@when(trend.stretch.end)}"
+  "{subject} stood at {@value(trend.change.from)} {ends}, but varied in between"
+}
+
+fn Writer.stretch(self, subject: Str, trend: Trend) -> Text {
+  if trend.change.direction == :flat {
+    span = "from {@points[trend.stretch.start].label} to {@points[trend.stretch.end].label}"
+    return "{subject} {@wording.held_steady} at {@value(trend.change.from)} {span}"
+  }
+
+  caveat = if trend.stretch.is_unbroken { "" } else { ", though not at every step" }
+  "{subject} {@movement(trend)}{caveat}"
+}
+
+fn Writer.movement(self, trend: Trend) -> Text {
+  (from, to) = units.write_pair(Exact.of(trend.change.from), Exact.of(trend.change.to), @unit)
+  span = "from {from} {@when(trend.stretch.start)} to {to} {@when(trend.stretch.end)}"
+  "{@verb_phrase(trend.change)} {span}"
+}
+
+// As in "doubled", "rose by 10%" or "fell sharply, by 30%,".
+fn Writer.verb_phrase(self, change: Change) -> Text {
+  if @change_unit is none and change.multiple is some(multiple) { return multiple.name }
+  verb = if change.direction == :rise { @wording.rose } else { @wording.fell }
+  adverb: Text = match change.strength {
+    some(:slight) => @wording.slightly
+    some(:sharp) => @wording.sharply
+    some(:moderate) | none => ""
+  }
+
+  match @size_of(change) {
+    some(size) => if adverb.is_empty() { "{verb} by {size}" } else { "{verb} {adverb}, by {size}," }
+    none => if adverb.is_empty() { verb } else { "{verb} {adverb}" }
+  }
+}
+
+// With no percentage, the series' own unit isn't used in its place. If that's "%", then "rose by 5%
+// from 0%" would read as a percentage of zero.
+fn Writer.size_of(self, change: Change) -> Text? {
+  if @change_unit is some(unit) { return units.write(amount_of(change.from, change.to), unit) }
+  percent_text(try change.percent)
+}
+
+fn percent_text(percent: Percent) -> Text {
+  match percent.precision {
+    :exactly => "{percent.figure}%"
+    :about => "about {percent.figure}%"
+    :less_than => "less than {percent.figure}%"
+    :more_than => "more than {percent.figure}%"
+  }
+}
+
+fn Writer.extremes(self, subject: Str, extremes: Extremes) -> Text {
+  // A missing value could have been higher or lower.
+  scope = if @points.any(point => point.value is none) { "among the recorded values, " } else { "" }
+  was = if @wording.is_plural { "were" } else { "was" }
+  "{scope}{subject} {was} highest {@extreme(extremes.highest)}, and lowest {@extreme(extremes.lowest)}"
+}
+
+fn Writer.extreme(self, level: Level) -> Text {
+  at = if level.positions.size > 1 { "tied at" } else { "at" }
+  "{@when_each(level.positions)}, {at} {@value(level.value)}"
+}
+
+fn Writer.constant(self, subject: Str, level: Level) -> Text {
+  noun = if level.positions.size > 1 { "values" } else { "value" }
+  "{subject} stood at {@value(level.value)} {@when_each(level.positions)}, the only recorded {noun}"
+}
+
+fn Writer.value(self, value: F64) -> Text { units.write(Exact.of(value), @unit) }
+
+fn Writer.when(self, position: Size) -> Text { @when_each([position]) }
+
+fn Writer.when_each(self, positions: [Size]) -> Text {
+  "{@wording.preposition} {list_points(positions, @points, @wording.max_labels)}"
+}
