@@ -3,6 +3,10 @@
 import ./change { Direction, Thresholds, direction_of, strength_of }
 import ./series { Point, value_at }
 
+// A setback is brief if it's no longer than half of the stretch so far, or a twentieth of the
+// series. Without the second, a dense and noisy trend would never get started.
+const brief_spells_per_series = 20
+
 // Both positions are included, so a stretch starts where the one before it ends, or after a gap.
 pub data Stretch {
   start: Size,
@@ -10,6 +14,9 @@ pub data Stretch {
   // False if it paused or slightly reversed on the way.
   is_unbroken: Bool,
 }
+
+// Where the series next goes beyond some point's value, and the furthest that it goes back first.
+data Advance { position: Size, worst: F64 }
 
 pub fn Stretch.steps(self) -> Int { @end - @start }
 
@@ -19,6 +26,8 @@ pub fn Stretch.positions(self) -> List<Size> {
 
 // Every step from one recorded value to the next belongs to one stretch. No stretch crosses a gap.
 pub fn divide(points: [Point], thresholds: Thresholds) -> List<Stretch> {
+  upward = advances(points, :rise)
+  downward = advances(points, :fall)
   var found = List<Stretch>(), start: Size = 0
   while start + 1 < points.size {
     if points[start].value is none or points[start + 1].value is none {
@@ -26,7 +35,12 @@ pub fn divide(points: [Point], thresholds: Thresholds) -> List<Stretch> {
       continue
     }
 
-    stretch = stretch_from(points, start, thresholds)
+    stretch = match direction_of(value_at(points, start), value_at(points, start + 1)) {
+      :rise => moving_from(points, start, upward, thresholds)
+      :fall => moving_from(points, start, downward, thresholds)
+      :flat => steady_from(points, start)
+    }
+
     found.push(stretch)
     start = stretch.end
   }
@@ -34,39 +48,71 @@ pub fn divide(points: [Point], thresholds: Thresholds) -> List<Stretch> {
   found
 }
 
-// The first step sets the direction. The stretch then runs to each value that goes further that
-// way, past any setback that's minor, so that noise doesn't cut a trend into pieces.
-fn stretch_from(points: [Point], start: Size, thresholds: Thresholds) -> Stretch {
-  direction = direction_of(value_at(points, start), value_at(points, start + 1))
+fn steady_from(points: [Point], start: Size) -> Stretch {
+  var end: Size = start + 1
+  while end + 1 < points.size and points[end + 1].value == points[start].value { end += 1 }
+  Stretch { start, end, is_unbroken: true }
+}
+
+// A rise or fall runs on past any setback that's minor, so that noise doesn't cut it into pieces.
+fn moving_from(
+  points: [Point],
+  start: Size,
+  onward: [Advance?],
+  thresholds: Thresholds,
+) -> Stretch {
   var stretch = Stretch { start, end: start + 1, is_unbroken: true }
-  for position in start + 2..points.size {
-    value = points[position].value else break
-    if direction_of(value_at(points, stretch.end), value) == direction {
-      if position != stretch.end + 1 { stretch.is_unbroken = false }
-      stretch.end = position
-    } else if direction == :flat or not is_minor_setback(points, stretch, position, thresholds) {
-      break
+  while onward[stretch.end] is some(advance) {
+    if advance.position != stretch.end + 1 {
+      if not is_minor_setback(points, stretch, advance, thresholds) { break }
+      stretch.is_unbroken = false
     }
+
+    stretch.end = advance.position
   }
 
   stretch
 }
 
-// Whether a rise or fall may still resume after the value at `position`, which didn't extend it.
+// Judges the points between the end of a stretch and its next advance.
 fn is_minor_setback(
   points: [Point],
   stretch: Stretch,
-  position: Size,
+  advance: Advance,
   thresholds: Thresholds,
 ) -> Bool {
   origin = value_at(points, stretch.start)
   furthest = value_at(points, stretch.end)
-  value = value_at(points, position)
+  worst = advance.worst
+  length = advance.position - stretch.end - 1
 
-  // This also keeps the division linear, since it limits what's read ahead and then read again.
-  is_brief = 2 * (position - stretch.end) <= stretch.end - stretch.start + 1
-  is_within = origin <= value <= furthest or furthest <= value <= origin
+  is_brief = length <= max((stretch.steps() + 1) / 2, points.size / brief_spells_per_series)
+  is_within = origin <= worst <= furthest or furthest <= worst <= origin
   is_brief
     and is_within
-    and (value == furthest or strength_of(furthest, value, thresholds) == :slight)
+    and (worst == furthest or strength_of(furthest, worst, thresholds) == :slight)
+}
+
+// Finds each point's advance in one direction, or none if a gap or the end comes first. Each search
+// leaps along the advances that are already known, so together they take linear time.
+fn advances(points: [Point], direction: Direction) -> List<Advance?> {
+  var found = List<Advance?>.filled(points.size, none)
+  for position in reverse 0..points.size {
+    found[position] = advance_from(points, position, direction, found)
+  }
+
+  found
+}
+
+fn advance_from(points: [Point], start: Size, direction: Direction, later: [Advance?]) -> Advance? {
+  value = try points[start].value
+  if start + 1 == points.size { return none }
+  var advance = Advance { position: start + 1, worst: value }
+  while direction_of(value, try points[advance.position].value) != direction {
+    leap = try later[advance.position]
+    advance.position = leap.position
+    if direction_of(leap.worst, advance.worst) == direction { advance.worst = leap.worst }
+  }
+
+  advance
 }

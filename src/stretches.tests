@@ -37,3 +37,8 @@ test "the user's thresholds say which setbacks are slight" {
 test "a steady stretch holds nothing but equal values" {
   expect outline([100.0, 100.0, 100.1, 100.0]) == "0-1 1-2 2-3"
 }
+
+test "a long, noisy climb is one stretch, though it starts with a setback" {
+  climb = List<F64?>.filled_by(202, at => F64(1000 + at + if at % 5 == 1 { 20 } else { 0 }))
+  expect outline(climb) == "0~201"
+}
