@@ -113,3 +113,26 @@ test "thresholds that make no sense are refused" {
 
   expect paragraph([1.0], Options { thresholds }) fails :bad_thresholds
 }
+
+test "more room only adds facts" (values: List<i8?>, room: u8) {
+  points = monthly(values.map(value => value.map(whole => F64(whole))))
+  limit = Int(room) % 8
+  fewer = describe(points, Options { max_sentences: limit }).sentences
+  more = describe(points, Options { max_sentences: limit + 1 }).sentences
+  expect fewer.size == min(limit, more.size)
+  expect fewer.all(kept => more.any(each => each.fact == kept.fact))
+}
+
+test "any finite values can be described with any options" (values: List<F64?>, options: Options) {
+  finite =
+    values.map(value => if value is some(number) and number.is_finite() { value } else { none })
+  thresholds = if options.thresholds.is_valid() { options.thresholds } else { Thresholds {} }
+  expect paragraph(finite, Options { ..options, thresholds }).is_empty()
+    == (options.max_sentences == 0)
+}
+
+test "the largest and smallest floats are described in full" {
+  expect headline([F64.max_value(), 5e-324]).contains("by more than 99.9%, from 179,769,313,")
+  expect headline([-F64.max_value(), F64.max_value()], Options { change_unit: Unit {} })
+    .contains("rose by 359,538,626,972,463,140,000,")
+}

@@ -42,3 +42,22 @@ test "a long, noisy climb is one stretch, though it starts with a setback" {
   climb = List<F64?>.filled_by(202, at => F64(1000 + at + if at % 5 == 1 { 20 } else { 0 }))
   expect outline(climb) == "0~201"
 }
+
+test "leaping finds the same advances as a plain search" (drawn: List<u8>, is_rise: Bool) {
+  values = drawn.map(byte => if byte % 16 == 15 { none } else { some(F64(byte % 6)) })
+  sign = if is_rise { 1.0 } else { -1.0 }
+  plain = List.filled_by(values.size, start => plain_advance(values, start, sign))
+  expect advances(monthly(values), if is_rise { :rise } else { :fall }) == plain
+}
+
+fn plain_advance(values: [F64?], start: Int, sign: F64) -> Advance? {
+  origin = try values[start]
+  var worst = origin
+  for position in start + 1..values.size {
+    value = try values[position]
+    if value * sign > origin * sign { return Advance { position, worst } }
+    if value * sign < worst * sign { worst = value }
+  }
+
+  none
+}
