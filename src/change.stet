@@ -22,22 +22,28 @@ pub type Precision = exactly | about | less_than | more_than
 // A percentage as it's stated, such as about "33.3". It has no sign.
 pub data Percent { precision: Precision, figure: Text }
 
-pub data Change {
-  from: F64,
-  to: F64,
-  direction: Direction,
+pub type Change {
+  pub readonly from: F64,
+  pub readonly to: F64,
+  pub readonly direction: Direction,
   // None if nothing changed, or if the thresholds are percentages and there's no percentage.
-  strength: Strength?,
-  // These two are none unless the value moved from a base above zero.
-  percent: Percent?,
-  multiple: Multiple?,
+  pub readonly strength: Strength?,
+  pub readonly percent: Percent?,
+  pub readonly multiple: Multiple?,
 }
+  claim (@direction == :rise) == (@to > @from) and (@direction == :fall) == (@to < @from)
+  // There's never a percentage or a multiple of a zero or negative base.
+  claim (@percent is not none) == (@from > 0.0 and @from != @to)
+  claim if @multiple is not none { @from > 0.0 }
 
 pub fn Thresholds.is_valid(self) -> Bool {
   0.0 <= @slight_below <= @sharp_from and @sharp_from.is_finite()
 }
 
 pub fn Change.between(from: F64, to: F64, thresholds: Thresholds) -> Change {
+  claim identical(result.from, from) and identical(result.to, to)
+  claim if result.multiple is some(word) { is_exactly(word, Exact.of(from), Exact.of(to)) }
+
   has_ratio = is_base(from) and from != to
   Change {
     from,
@@ -76,6 +82,8 @@ pub fn strength_of(from: F64, to: F64, thresholds: Thresholds) -> Strength? {
 fn is_base(value: F64) -> Bool { value > 0.0 }
 
 fn multiple_of(from: Exact, to: Exact) -> Multiple? {
+  claim if result is some(word) { is_exactly(word, from, to) }
+
   for multiple in Multiple.all {
     if to.times_int(multiple.denominator).equals(from.times_int(multiple.numerator)) {
       return multiple
@@ -99,5 +107,15 @@ fn percent_of(from: Exact, to: Exact) -> Percent {
   Percent {
     precision: if rounded.times(from).equals(hundredfold) { :exactly } else { :about },
     figure: rounded.unsigned_text().without_trailing_zeros(),
+  }
+}
+
+// What each word means, apart from the table that the code reads.
+spec fn is_exactly(word: Multiple, from: Exact, to: Exact) -> Bool {
+  match word {
+    :doubled => to.is_times(2, 1, from)
+    :tripled => to.is_times(3, 1, from)
+    :quadrupled => to.is_times(4, 1, from)
+    :halved => to.is_times(1, 2, from)
   }
 }

@@ -24,6 +24,12 @@ pub fn Exact.of(value: F64) -> Exact {
 
 pub fn Exact.whole(number: Int) -> Exact { Exact { digits: Integer.from_int(number), places: 0 } }
 
+// Whether this number is exactly numerator / denominator times the base.
+pub spec fn Exact.is_times(self, numerator: Int, denominator: Int, base: Exact) -> Bool {
+  @digits.value() * denominator * big.power(10, base.places)
+    == base.digits.value() * numerator * big.power(10, @places)
+}
+
 pub fn Exact.is_zero(self) -> Bool { @digits.is_zero() }
 
 // Unlike ==, this takes 1.5 and 1.50 to be the same.
@@ -75,5 +81,7 @@ pub fn Exact.unsigned_text(self) -> Text {
 fn Exact.digits_at(self, places: Size) -> Integer { shifted(@digits, places - @places) }
 
 fn shifted(digits: Integer, zeros: Size) -> Integer {
+  claim result.value() == digits.value() * big.power(10, zeros)
+
   if zeros == 0 { digits } else { digits.mul(Integer.from_int(10).pow(zeros)) }
 }
