@@ -65,6 +65,12 @@ Problem is Shown {
 
 // Describes the points in the order that they're given.
 pub fn describe(points: [Point], options: Options = Options {}) -> Description fails Problem {
+  claim succeeds == is_describable(points, options.thresholds)
+  claim if succeeds { result.sentences.size <= options.max_sentences }
+  claim if succeeds {
+    every sentence in result.sentences { sentence.fact.is_true_of(points) }
+  }
+
   check_input(points, options.thresholds)
   ranked = ranking.rank(facts.find(points, options.thresholds), points)
   chosen = ranking.fit(ranked, options.max_sentences)
@@ -88,6 +94,8 @@ pub fn describe(points: [Point], options: Options = Options {}) -> Description f
 pub fn Description.text(self) -> Text { @sentences.map(sentence => sentence.text).join(" ") }
 
 fn check_input(points: [Point], thresholds: Thresholds) fails Problem {
+  claim succeeds == is_describable(points, thresholds)
+
   if not thresholds.is_valid() { fail :bad_thresholds }
   for position, point in points {
     if point.value is some(value) and not value.is_finite() { fail :not_finite(position) }
@@ -95,4 +103,11 @@ fn check_input(points: [Point], thresholds: Thresholds) fails Problem {
     // A sentence couldn't say which point it meant.
     if point.label.is_blank() { fail :blank_label(position) }
   }
+}
+
+pub spec fn is_describable(points: [Point], thresholds: Thresholds) -> Bool {
+  0.0 <= thresholds.slight_below <= thresholds.sharp_from
+    and thresholds.sharp_from.is_finite()
+    and series.all_finite(points)
+    and every point in points { not point.label.is_blank() }
 }

@@ -29,6 +29,10 @@ pub fn Fact.positions(self) -> List<Size> {
 }
 
 pub fn find(points: [Point], thresholds: Thresholds) -> List<Fact> {
+  proved require series.all_finite(points)
+
+  claim every fact in result { fact.is_true_of(points) }
+
   missing = series.missing_positions(points)
   extremes = series.extremes(points) else return [:no_data(missing)]
   parts = stretches.divide(points, thresholds)
@@ -51,6 +55,8 @@ pub fn find(points: [Point], thresholds: Thresholds) -> List<Fact> {
 
 // From the first recorded value to the last, unless they're the same point or a gap parts them.
 pub fn recorded_span(points: [Point]) -> Stretch? {
+  claim if result is some(span) { series.has_no_gap(points, span.start, span.end) }
+
   start = try points.find_where(point => point.value is not none)
   end = try points.find_last_where(point => point.value is not none)
   if start == end or points[start..end].any(point => point.value is none) { return none }
@@ -58,7 +64,31 @@ pub fn recorded_span(points: [Point]) -> Stretch? {
 }
 
 fn trend_over(points: [Point], stretch: Stretch, thresholds: Thresholds) -> Trend {
+  proved require series.has_no_gap(points, stretch.start, stretch.end)
+
+  claim result.is_true_of(points)
+
   from = value_at(points, stretch.start)
   to = value_at(points, stretch.end)
   Trend { stretch, change: Change.between(from, to, thresholds) }
+}
+
+pub spec fn Fact.is_true_of(self, points: [Point]) -> Bool {
+  match self {
+    :overall(trend) | :stretch(trend) => trend.is_true_of(points)
+    :extremes(extremes) =>
+      extremes.is_true_of(points) and extremes.highest.value > extremes.lowest.value
+    :constant(level) => level.is_true_of(points)
+      and every point in points { point.value is none or point.value == level.value }
+    :missing(positions) => not positions.is_empty() and series.are_the_gaps(positions, points)
+    :no_data(positions) => series.are_the_gaps(positions, points)
+      and every point in points { point.value is none }
+  }
+}
+
+// It crosses no gap, and its change is between the values at its two ends.
+spec fn Trend.is_true_of(self, points: [Point]) -> Bool {
+  series.has_no_gap(points, @stretch.start, @stretch.end)
+    and identical(points[@stretch.start].value, some(@change.from))
+    and identical(points[@stretch.end].value, some(@change.to))
 }

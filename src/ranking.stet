@@ -17,6 +17,11 @@ data Standing { tier: Tier, weight: Exact = Exact.whole(0), start: Size = 0 }
 
 // Sorts the facts of a series, best first.
 pub fn rank(found: [Fact], points: [Point]) -> List<Fact> {
+  claim result.size == found.size
+  claim every fact in result {
+    any given in found { identical(fact, given) }
+  }
+
   frame = Frame.around(points)
   standings = found.map(fact => standing_of(fact, frame))
   var order = List.filled_by(found.size, index => index)
@@ -26,6 +31,11 @@ pub fn rank(found: [Fact], points: [Point]) -> List<Fact> {
 
 // Takes the best of the ranked facts, and puts them in the order that they're read.
 pub fn fit(ranked: [Fact], room: Size) -> List<Fact> {
+  claim result.size == min(room, ranked.size)
+  claim every fact in result {
+    any given in ranked { identical(fact, given) }
+  }
+
   ranked.first_items(room).sorted_by(reading_order)
 }
 

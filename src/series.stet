@@ -13,14 +13,25 @@ pub fn value_at(points: [Point], position: Size) -> F64 {
 }
 
 pub fn missing_positions(points: [Point]) -> List<Size> {
+  claim are_the_gaps(result, points)
+
   positions_where(points, point => point.value is none)
 }
 
 // Returns none if no value was recorded.
 pub fn extremes(points: [Point]) -> Extremes? {
+  claim (result is none) == points.all(point => point.value is none)
+  claim if all_finite(points) and result is some(found) { found.is_true_of(points) }
+
   first = try points.first_where(point => point.value is not none)
   var highest = try first.value, lowest = highest
-  for point in points {
+  for position, point in points {
+    invariant if all_finite(points) {
+      (any each in points { each.value == highest })
+        and (any each in points { each.value == lowest })
+        and lie_between(points[..position], lowest, highest)
+    }
+
     value = point.value else continue
     if value > highest { highest = value }
     if value < lowest { lowest = value }
@@ -34,10 +45,57 @@ fn level_of(points: [Point], value: F64) -> Level {
 }
 
 fn positions_where(points: [Point], matches: fn(Point) -> Bool) -> List<Size> {
+  claim every position in result { position < points.size and matches(points[position]) }
+  claim every position, point in points {
+    if matches(point) { result.has(position) }
+  }
+
   var positions = List<Size>()
   for position, point in points {
     if matches(point) { positions.push(position) }
   }
 
   positions
+}
+
+pub spec fn all_finite(points: [Point]) -> Bool {
+  every point in points {
+    if point.value is some(value) { value.is_finite() }
+  }
+}
+
+// Whether there's a value at both positions, and at each one between them.
+pub spec fn has_no_gap(points: [Point], start: Int, end: Int) -> Bool {
+  0 <= start < end < points.size
+    and every position in start..end + 1 { points[position].value is not none }
+}
+
+pub spec fn are_the_gaps(positions: [Size], points: [Point]) -> Bool {
+  (every position in positions { position < points.size and points[position].value is none })
+    and every position, point in points {
+      if point.value is none { positions.has(position) }
+    }
+}
+
+// Some point has the value, and the positions are those of all the points that do.
+pub spec fn Level.is_true_of(self, points: [Point]) -> Bool {
+  not @positions.is_empty()
+    and (every position in @positions {
+      position < points.size and points[position].value == @value
+    })
+    and every position, point in points {
+      if point.value == @value { @positions.has(position) }
+    }
+}
+
+pub spec fn Extremes.is_true_of(self, points: [Point]) -> Bool {
+  @highest.is_true_of(points)
+    and @lowest.is_true_of(points)
+    and lie_between(points, @lowest.value, @highest.value)
+}
+
+spec fn lie_between(points: [Point], low: F64, high: F64) -> Bool {
+  every point in points {
+    if point.value is some(value) { low <= value <= high }
+  }
 }

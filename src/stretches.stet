@@ -1,7 +1,7 @@
 // Divides a series into stretches that rise, fall or hold steady.
 
 import ./change { Direction, Thresholds, direction_of, strength_of }
-import ./series { Point, value_at }
+import ./series { Point, has_no_gap, value_at }
 
 // A setback is brief if it's no longer than half of the stretch so far, or a twentieth of the
 // series. Without the second, a dense and noisy trend would never get started.
@@ -26,6 +26,8 @@ pub fn Stretch.positions(self) -> List<Size> {
 
 // Every step from one recorded value to the next belongs to one stretch. No stretch crosses a gap.
 pub fn divide(points: [Point], thresholds: Thresholds) -> List<Stretch> {
+  claim every stretch in result { has_no_gap(points, stretch.start, stretch.end) }
+
   upward = advances(points, :rise)
   downward = advances(points, :fall)
   var found = List<Stretch>(), start: Size = 0
@@ -49,6 +51,10 @@ pub fn divide(points: [Point], thresholds: Thresholds) -> List<Stretch> {
 }
 
 fn steady_from(points: [Point], start: Size) -> Stretch {
+  proved require has_no_gap(points, start, start + 1)
+
+  claim has_no_gap(points, result.start, result.end)
+
   var end: Size = start + 1
   while end + 1 < points.size and points[end + 1].value == points[start].value { end += 1 }
   Stretch { start, end, is_unbroken: true }
@@ -61,8 +67,14 @@ fn moving_from(
   onward: [Advance?],
   thresholds: Thresholds,
 ) -> Stretch {
+  proved require has_no_gap(points, start, start + 1), leap_no_gap(onward, points)
+
+  claim has_no_gap(points, result.start, result.end)
+
   var stretch = Stretch { start, end: start + 1, is_unbroken: true }
   while onward[stretch.end] is some(advance) {
+    invariant has_no_gap(points, stretch.start, stretch.end)
+
     if advance.position != stretch.end + 1 {
       if not is_minor_setback(points, stretch, advance, thresholds) { break }
       stretch.is_unbroken = false
@@ -96,6 +108,8 @@ fn is_minor_setback(
 // Finds each point's advance in one direction, or none if a gap or the end comes first. Each search
 // leaps along the advances that are already known, so together they take linear time.
 fn advances(points: [Point], direction: Direction) -> List<Advance?> {
+  claim leap_no_gap(result, points)
+
   var found = List<Advance?>.filled(points.size, none)
   for position in reverse 0..points.size {
     found[position] = advance_from(points, position, direction, found)
@@ -105,14 +119,26 @@ fn advances(points: [Point], direction: Direction) -> List<Advance?> {
 }
 
 fn advance_from(points: [Point], start: Size, direction: Direction, later: [Advance?]) -> Advance? {
+  proved require start < points.size, leap_no_gap(later, points)
+
+  claim if result is some(found) { has_no_gap(points, start, found.position) }
+
   value = try points[start].value
   if start + 1 == points.size { return none }
   var advance = Advance { position: start + 1, worst: value }
   while direction_of(value, try points[advance.position].value) != direction {
+    invariant advance.position == start + 1 or has_no_gap(points, start, advance.position)
+
     leap = try later[advance.position]
     advance.position = leap.position
     if direction_of(leap.worst, advance.worst) == direction { advance.worst = leap.worst }
   }
 
   advance
+}
+
+spec fn leap_no_gap(onward: [Advance?], points: [Point]) -> Bool {
+  every start, next in onward {
+    if next is some(advance) { has_no_gap(points, start, advance.position) }
+  }
 }
