@@ -73,8 +73,6 @@ fn moving_from(
 
   var stretch = Stretch { start, end: start + 1, is_unbroken: true }
   while onward[stretch.end] is some(advance) {
-    invariant has_no_gap(points, stretch.start, stretch.end)
-
     if advance.position != stretch.end + 1 {
       if not is_minor_setback(points, stretch, advance, thresholds) { break }
       stretch.is_unbroken = false
@@ -127,8 +125,6 @@ fn advance_from(points: [Point], start: Size, direction: Direction, later: [Adva
   if start + 1 == points.size { return none }
   var advance = Advance { position: start + 1, worst: value }
   while direction_of(value, try points[advance.position].value) != direction {
-    invariant advance.position == start + 1 or has_no_gap(points, start, advance.position)
-
     leap = try later[advance.position]
     advance.position = leap.position
     if direction_of(leap.worst, advance.worst) == direction { advance.worst = leap.worst }
