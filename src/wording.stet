@@ -51,6 +51,8 @@ fn list_with_others(take names: List<Text>, others: Int) -> Text {
 
 // A first word that has a capital already, such as "pH" or "iPhone", is left as it's spelled.
 pub fn as_sentence(clause: Str) -> Text {
+  require not clause.is_empty()
+
   (first_word, _) = clause.cut(' ')
   if first_word.chars.any(letter => unicode.is_upper(letter)) { return "{clause}." }
   initial = clause.chars.first() else panic("a clause isn't empty")
