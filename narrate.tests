@@ -38,6 +38,26 @@ test "a setback within a stretch is admitted" {
     == "The value halved from 200 in Jan to 100 in Apr, though not at every step."
 }
 
+test "the user's thresholds say which setbacks stay within a stretch" {
+  strict = Options { thresholds: Thresholds { slight_below: 0.5 } }
+  expect paragraph([50.0, 100.0, 99.0, 120.0], strict).contains("It then fell by 1% from 100")
+
+  lenient = Options { thresholds: Thresholds { slight_below: 15.0 } }
+  expect headline([50.0, 100.0, 90.0, 150.0], lenient)
+    == "The value tripled from 50 in Jan to 150 in Apr, though not at every step."
+}
+
+test "'then' doesn't hide a step that was left out" {
+  expect describe(monthly([1.0, 3.0, 2.0, 8.0]), Options { max_sentences: 3 }).sentences[1..]
+      .map(sentence => sentence.text)
+    == ["It tripled from 1 in Jan to 3 in Feb.", "It quadrupled from 2 in Mar to 8 in Apr."]
+}
+
+test "rounding doesn't make the two ends of a change look alike" {
+  expect headline([3.012, 3.041], Options { unit: Unit { places: 0 } })
+    == "The value rose slightly, by about 1%, from about 3.01 in Jan to about 3.04 in Feb."
+}
+
 test "a series that comes back isn't called steady" {
   expect paragraph([5.0, 9.0, 5.0])
     .starts_with("The value stood at 5 in Jan and again in Mar, but varied in between.")
@@ -56,6 +76,17 @@ test "ties are acknowledged, and all have their positions even when some aren't 
   expect sentence.text
     == "The value was highest in Jan, Mar, May and 2 other points, tied at 9, "
       + "and lowest in Feb and Apr, tied at 1."
+}
+
+test "the user says how many ties and gaps are named" {
+  values: List<F64?> = [9.0, none, 9.0, none, 9.0, none, 9.0, none, 1.0]
+  terse = paragraph(values, Options { wording: Wording { max_labels: 1 } })
+  expect terse.contains("highest in Jan and 3 other points, tied at 9")
+  expect terse.ends_with("missing for Feb and 3 other points.")
+
+  full = paragraph(values, Options { wording: Wording { max_labels: 4 } })
+  expect full.contains("highest in Jan, Mar, May and Jul, tied at 9")
+  expect full.ends_with("missing for Feb, Apr, Jun and Aug.")
 }
 
 test "nothing is said across a gap" {

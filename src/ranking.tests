@@ -25,6 +25,14 @@ test "a long steady spell outranks a small, short move" {
     == "stretch [0, 1]; stretch [1, 2, 3, 4]; stretch [4, 5]"
 }
 
+test "a stretch's share of the length is counted in steps" {
+  // The rise has 1 of the 4 steps and the steady spell has 2, so they tie at 25% of the range.
+  expect outline(ranked([0.0, 26.0, 26.0, 26.0, 100.0])[2..4])
+    == "stretch [0, 1]; stretch [1, 2, 3]"
+  expect outline(ranked([0.0, 24.0, 24.0, 24.0, 100.0])[2..4])
+    == "stretch [1, 2, 3]; stretch [0, 1]"
+}
+
 test "of two equal stretches, the later one wins" {
   expect outline(ranked([0.3, 0.4, none, 0.2, 0.3])[2..]) == "stretch [3, 4]; stretch [0, 1]"
 }

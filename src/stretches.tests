@@ -29,6 +29,12 @@ test "a setback ends a trend if it's large or long, undoes it, or isn't overcome
   expect outline([50.0, 100.0, 99.0, 100.0]) == "0-1 1-2 2-3"
 }
 
+test "a setback can last for a twentieth of the series, and no longer" {
+  paused: List<F64?> = [50.0, 100.0, 100.0, 100.0, 120.0]
+  expect outline(paused + List<F64?>.filled(35, none)) == "0~4"
+  expect outline(paused + List<F64?>.filled(34, none)) == "0-1 1-3 3-4"
+}
+
 test "the user's thresholds say which setbacks are slight" {
   expect outline([50.0, 100.0, 99.0, 120.0], Thresholds { slight_below: 0.0 }) == "0-1 1-2 2-3"
   expect outline([-50.0, -10.0, -11.0, 0.0], Thresholds { measure: :amount }) == "0~3"
