@@ -70,7 +70,13 @@ fn standing_of_trend(trend: Trend, frame: Frame) -> Standing {
   is_headline = is_whole and not height.times_int(2).is_below(frame.height)
 
   // Its share of the frame's height plus its share of the width, over their common denominator.
-  weight = height.times_int(frame.width).plus(frame.height.times_int(width))
+  // If the frame has no height, that would be zero for every trend, so the width alone decides.
+  weight = if frame.height.is_zero() {
+    Exact.whole(width)
+  } else {
+    height.times_int(frame.width).plus(frame.height.times_int(width))
+  }
+
   Standing {
     tier: if is_headline { :headline } else { :detail },
     weight,

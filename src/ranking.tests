@@ -33,6 +33,11 @@ test "a stretch's share of the length is counted in steps" {
     == "stretch [1, 2, 3]; stretch [0, 1]"
 }
 
+test "the longer steady spell wins even if the series has no range" {
+  expect outline(ranked([5.0, 5.0, 5.0, none, 5.0, 5.0])[2..])
+    == "stretch [0, 1, 2]; stretch [4, 5]"
+}
+
 test "of two equal stretches, the later one wins" {
   expect outline(ranked([0.3, 0.4, none, 0.2, 0.3])[2..]) == "stretch [3, 4]; stretch [0, 1]"
 }
