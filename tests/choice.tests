@@ -1,0 +1,155 @@
+// A slow, plain model of which facts are chosen, written from "How it chooses" in README.md and the
+// rule on setbacks in NOTES.md. It works in whole numbers, and shares no logic with the package.
+import narrate { Measure, Options, Point, Sentence, Thresholds }
+import random
+
+// In the order that they're read.
+type Kind = overall | constant | no_data | stretch | extremes | missing
+
+data Told { kind: Kind, positions: List<Int> }
+
+// Tier 1 is the best. Within a tier, the greater score wins, and then the later start.
+data Candidate { told: Told, tier: Int, score: Int = 0, start: Int = 0 }
+
+data Model { values: List<Int?>, slight_below: Int, measure: Measure }
+
+fn Model.value(self, at: Int) -> Int { @values[at] else panic("the value is recorded") }
+
+fn Model.is_recorded(self, at: Int) -> Bool { at < @values.size and @values[at] is not none }
+
+fn Model.candidates(self) -> List<Candidate> {
+  all = span(0, @values.size - 1)
+  recorded = all.filter(at => @is_recorded(at))
+  missing = all.filter(at => not @is_recorded(at))
+  if recorded.is_empty() { return [candidate(:no_data, all, tier: 1)] }
+
+  levels = recorded.map(at => @value(at)).sorted()
+  (low, high) = (levels[0], levels[levels.size - 1])
+  (first, last) = (recorded[0], recorded[recorded.size - 1])
+  is_whole = recorded == span(first, last)
+  parts = @stretches()
+
+  var found = parts.map(((start, end)) => @trend(:stretch, start, end, high - low))
+  if is_whole and parts.size > 1 { found.push(@trend(:overall, first, last, high - low)) }
+  if not missing.is_empty() { found.push(candidate(:missing, missing, tier: 3)) }
+  if low < high {
+    holders = recorded.filter(at => @value(at) == low or @value(at) == high)
+    is_repetition = is_whole and holders == [first, last]
+    found.push(candidate(:extremes, holders, tier: if is_repetition { 5 } else { 2 }))
+  } else if not is_whole or parts.is_empty() {
+    found.push(candidate(:constant, recorded, tier: 1))
+  }
+
+  found
+}
+
+fn Model.trend(self, kind: Kind, start: Int, end: Int, range: Int) -> Candidate {
+  height = (@value(end) - @value(start)).abs()
+  is_whole = end - start + 1 == @values.count(value => value is not none)
+  Candidate {
+    told: Told { kind, positions: span(start, end) },
+    tier: if is_whole and height * 2 >= range { 1 } else { 4 },
+    // This is height / range + steps / all steps, with the fractions cleared.
+    score: height * (@values.size - 1) + (end - start) * max(range, 1),
+    start,
+  }
+}
+
+fn Model.stretches(self) -> List<(Int, Int)> {
+  var found = List<(Int, Int)>(), end = 0
+  for start in 0..@values.size {
+    if start < end or not (@is_recorded(start) and @is_recorded(start + 1)) { continue }
+    end = start + 1
+    while @next_end(start, end) is some(later) { end = later }
+    found.push((start, end))
+  }
+
+  found
+}
+
+// The next position that a stretch runs on to, or none if it's over.
+fn Model.next_end(self, start: Int, end: Int) -> Int? {
+  sign = (@value(end) - @value(start)).sign()
+  if sign == 0 {
+    return if @is_recorded(end + 1) and @value(end + 1) == @value(end) { end + 1 } else { none }
+  }
+
+  for at in end + 1..@values.size {
+    value = try @values[at]
+    if value * sign > @value(end) * sign { return at }
+    is_brief = (at - end) * 2 <= end - start + 1 or (at - end) * 20 <= @values.size
+    is_past_start = value * sign < @value(start) * sign
+    if not is_brief or is_past_start or not @is_slight(@value(end), value) { return none }
+  }
+
+  none
+}
+
+// A pause counts as slight, whatever the thresholds are.
+fn Model.is_slight(self, from: Int, to: Int) -> Bool {
+  amount = (to - from).abs()
+  amount == 0 or match @measure {
+    :amount => amount < @slight_below
+    :percent => from > 0 and amount * 100 < from * @slight_below
+  }
+}
+
+fn candidate(kind: Kind, positions: [Int], tier: Int) -> Candidate {
+  Candidate { told: Told { kind, positions }, tier }
+}
+
+fn span(first: Int, last: Int) -> List<Int> {
+  List.filled_by(last - first + 1, offset => first + offset)
+}
+
+fn told_by(sentence: Sentence) -> Told {
+  kind: Kind = match sentence.fact {
+    :overall(_) => :overall
+    :constant(_) => :constant
+    :no_data(_) => :no_data
+    :stretch(_) => :stretch
+    :extremes(_) => :extremes
+    :missing(_) => :missing
+  }
+
+  Told { kind, positions: sentence.positions.map(at => Int(at)) }
+}
+
+// Tries every limit, from no sentences to more than there are facts.
+fn compare_with(model: Model) {
+  points = model.values.map(value => Point { label: "then", value: value.map(whole => F64(whole)) })
+  thresholds = Thresholds {
+    slight_below: F64(model.slight_below),
+    sharp_from: 300.0,
+    measure: model.measure,
+  }
+
+  ranked = model.candidates().sorted_by(each => (each.tier, -each.score, -each.start))
+  for room in 0..=ranked.size + 1 {
+    best = ranked.first_items(room).sorted_by(each => (Int(each.told.kind), each.start))
+    described = narrate.describe(points, Options { max_sentences: room, thresholds })
+    expect described.sentences.map(told_by) == best.map(each => each.told)
+  }
+}
+
+test "the model's facts are chosen for every short series" {
+  choices: List<Int?> = [none, 0, 2, 3, 4]
+  for size in 0..=5 {
+    for code in 0..choices.size.pow(size) {
+      values = List.filled_by(size, at => choices[code / choices.size.pow(at) % choices.size])
+      compare_with(Model { values, slight_below: 2, measure: :amount })
+    }
+  }
+}
+
+test "the model's facts are chosen for a wandering series" (seed: u64, measure: Measure) {
+  var rng = random.new(seed), values = List<Int?>()
+  var level = rng.below(60) - 10
+  drift = rng.below(3) - 1
+  for _ in 0..rng.below(70) {
+    level += drift + rng.below(7) - 3
+    values.push(if rng.below(50) == 0 { none } else { level })
+  }
+
+  compare_with(Model { values, slight_below: rng.below(12), measure })
+}
