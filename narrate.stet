@@ -71,6 +71,10 @@ pub fn describe(points: [Point], options: Options = Options {}) -> Description f
     every sentence in result.sentences { sentence.fact.is_true_of(points) }
   }
 
+  claim if succeeds {
+    every sentence in result.sentences { sentence.fact.is_supported_by(sentence.positions, points) }
+  }
+
   check_input(points, options.thresholds)
   ranked = ranking.rank(facts.find(points, options.thresholds), points)
   chosen = ranking.fit(ranked, options.max_sentences)

@@ -20,6 +20,10 @@ pub data Trend { stretch: Stretch, change: Change }
 
 // The positions that support a fact, in order.
 pub fn Fact.positions(self) -> List<Size> {
+  claim every points: List<Point> {
+    if @is_true_of(points) { @is_supported_by(result, points) }
+  }
+
   match self {
     :overall(trend) | :stretch(trend) => trend.stretch.positions()
     :extremes(extremes) => (extremes.highest.positions + extremes.lowest.positions).sorted()
@@ -91,4 +95,24 @@ spec fn Trend.is_true_of(self, points: [Point]) -> Bool {
   series.has_no_gap(points, @stretch.start, @stretch.end)
     and identical(points[@stretch.start].value, some(@change.from))
     and identical(points[@stretch.end].value, some(@change.to))
+}
+
+// The positions are those of all the points that the fact is about, each once and in order.
+pub spec fn Fact.is_supported_by(self, positions: [Size], points: [Point]) -> Bool {
+  series.is_ascending(positions)
+    and (every position in positions {
+      position < points.size and @is_about(position, points[position])
+    })
+    and every position, point in points {
+      if @is_about(position, point) { positions.has(position) }
+    }
+}
+
+spec fn Fact.is_about(self, position: Int, point: Point) -> Bool {
+  match self {
+    :overall(trend) | :stretch(trend) => trend.stretch.start <= position <= trend.stretch.end
+    :extremes(both) => point.value == both.highest.value or point.value == both.lowest.value
+    :constant(_) => point.value is not none
+    :missing(_) | :no_data(_) => point.value is none
+  }
 }

@@ -45,6 +45,7 @@ fn level_of(points: [Point], value: F64) -> Level {
 }
 
 fn positions_where(points: [Point], matches: fn(Point) -> Bool) -> List<Size> {
+  claim is_ascending(result)
   claim every position in result { position < points.size and matches(points[position]) }
   claim every position, point in points {
     if matches(point) { result.has(position) }
@@ -70,8 +71,16 @@ pub spec fn has_no_gap(points: [Point], start: Int, end: Int) -> Bool {
     and every position in start..end + 1 { points[position].value is not none }
 }
 
+// No position is listed twice, which would read as a tie.
+pub spec fn is_ascending(positions: [Size]) -> Bool {
+  every later in 0..positions.size {
+    every earlier in 0..later { positions[earlier] < positions[later] }
+  }
+}
+
 pub spec fn are_the_gaps(positions: [Size], points: [Point]) -> Bool {
-  (every position in positions { position < points.size and points[position].value is none })
+  is_ascending(positions)
+    and (every position in positions { position < points.size and points[position].value is none })
     and every position, point in points {
       if point.value is none { positions.has(position) }
     }
@@ -80,6 +89,7 @@ pub spec fn are_the_gaps(positions: [Size], points: [Point]) -> Bool {
 // Some point has the value, and the positions are those of all the points that do.
 pub spec fn Level.is_true_of(self, points: [Point]) -> Bool {
   not @positions.is_empty()
+    and is_ascending(@positions)
     and (every position in @positions {
       position < points.size and points[position].value == @value
     })
