@@ -110,6 +110,14 @@ fn percent_of(from: Exact, to: Exact) -> Percent {
   }
 }
 
+pub spec fn Direction.leads(self, from: F64, to: F64) -> Bool {
+  match self {
+    :rise => from < to
+    :fall => from > to
+    :flat => from == to
+  }
+}
+
 // What each word means, apart from the table that the code reads.
 spec fn is_exactly(word: Multiple, from: Exact, to: Exact) -> Bool {
   match word {

@@ -43,10 +43,15 @@ pub fn find(points: [Point], thresholds: Thresholds) -> List<Fact> {
   whole = recorded_span(points)
 
   var found = parts.map(part => Fact.stretch(trend_over(points, part, thresholds)))
+  prove every fact in found { fact.is_true_of(points) }
   if whole is some(span) and parts.size > 1 {
+    prove parts[0].is_part_of(points) and parts[1].is_part_of(points)
+    prove points[parts[0].start].value is not none and points[parts[1].end].value is not none
+    proof stretches.a_span_of_two_parts_is_broken(span, parts[0], points)
     found.push(:overall(trend_over(points, span, thresholds)))
   }
 
+  prove every fact in found { fact.is_true_of(points) }
   if extremes.highest.value > extremes.lowest.value {
     found.push(:extremes(extremes))
   } else if whole is none {
@@ -59,7 +64,7 @@ pub fn find(points: [Point], thresholds: Thresholds) -> List<Fact> {
 
 // From the first recorded value to the last, unless they're the same point or a gap parts them.
 pub fn recorded_span(points: [Point]) -> Stretch? {
-  claim if result is some(span) { series.has_no_gap(points, span.start, span.end) }
+  claim if result is some(span) { is_recorded_span(span, points) and not span.is_unbroken }
 
   start = try points.find_where(point => point.value is not none)
   end = try points.find_last_where(point => point.value is not none)
@@ -70,7 +75,7 @@ pub fn recorded_span(points: [Point]) -> Stretch? {
 fn trend_over(points: [Point], stretch: Stretch, thresholds: Thresholds) -> Trend {
   proved require series.has_no_gap(points, stretch.start, stretch.end)
 
-  claim result.is_true_of(points)
+  claim result.stretch == stretch and result.is_measured_on(points)
 
   from = value_at(points, stretch.start)
   to = value_at(points, stretch.end)
@@ -79,7 +84,12 @@ fn trend_over(points: [Point], stretch: Stretch, thresholds: Thresholds) -> Tren
 
 pub spec fn Fact.is_true_of(self, points: [Point]) -> Bool {
   match self {
-    :overall(trend) | :stretch(trend) => trend.is_true_of(points)
+    // It's never unbroken, so one that ends where it began has varied in between.
+    :overall(trend) => trend.is_measured_on(points)
+      and is_recorded_span(trend.stretch, points)
+      and trend.stretch.is_true_of(points)
+      and not trend.stretch.is_unbroken
+    :stretch(trend) => trend.is_measured_on(points) and trend.stretch.is_part_of(points)
     :extremes(extremes) =>
       extremes.is_true_of(points) and extremes.highest.value > extremes.lowest.value
     :constant(level) => level.is_true_of(points)
@@ -90,8 +100,14 @@ pub spec fn Fact.is_true_of(self, points: [Point]) -> Bool {
   }
 }
 
+spec fn is_recorded_span(span: Stretch, points: [Point]) -> Bool {
+  series.has_no_gap(points, span.start, span.end) and every position, point in points {
+    if point.value is not none { span.start <= position <= span.end }
+  }
+}
+
 // It crosses no gap, and its change is between the values at its two ends.
-spec fn Trend.is_true_of(self, points: [Point]) -> Bool {
+spec fn Trend.is_measured_on(self, points: [Point]) -> Bool {
   series.has_no_gap(points, @stretch.start, @stretch.end)
     and identical(points[@stretch.start].value, some(@change.from))
     and identical(points[@stretch.end].value, some(@change.to))

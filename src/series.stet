@@ -65,6 +65,11 @@ pub spec fn all_finite(points: [Point]) -> Bool {
   }
 }
 
+// A spec needs an answer for any position, but only recorded ones are asked for.
+pub spec fn recorded_at(points: [Point], position: Int) -> F64 {
+  if 0 <= position < points.size and points[position].value is some(value) { value } else { 0.0 }
+}
+
 // Whether there's a value at both positions, and at each one between them.
 pub spec fn has_no_gap(points: [Point], start: Int, end: Int) -> Bool {
   0 <= start < end < points.size

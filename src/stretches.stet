@@ -1,7 +1,7 @@
 // Divides a series into stretches that rise, fall or hold steady.
 
 import ./change { Direction, Thresholds, direction_of, strength_of }
-import ./series { Point, has_no_gap, value_at }
+import ./series { Point, all_finite, has_no_gap, recorded_at, value_at }
 
 // A setback is brief if it's no longer than half of the stretch so far, or a twentieth of the
 // series. Without the second, a dense and noisy trend would never get started.
@@ -26,12 +26,20 @@ pub fn Stretch.positions(self) -> List<Size> {
 
 // Every step from one recorded value to the next belongs to one stretch. No stretch crosses a gap.
 pub fn divide(points: [Point], thresholds: Thresholds) -> List<Stretch> {
-  claim every stretch in result { has_no_gap(points, stretch.start, stretch.end) }
+  proved require all_finite(points)
+
+  claim every stretch in result { stretch.is_part_of(points) }
+  claim are_in_order(result)
+  claim cover_steps_before(result, points.size, points)
 
   upward = advances(points, :rise)
   downward = advances(points, :fall)
   var found = List<Stretch>(), start: Size = 0
   while start + 1 < points.size {
+    invariant every stretch in found { stretch.is_part_of(points) and stretch.end <= start }
+    invariant are_in_order(found)
+    invariant cover_steps_before(found, start, points)
+
     if points[start].value is none or points[start + 1].value is none {
       start += 1
       continue
@@ -51,9 +59,9 @@ pub fn divide(points: [Point], thresholds: Thresholds) -> List<Stretch> {
 }
 
 fn steady_from(points: [Point], start: Size) -> Stretch {
-  proved require has_no_gap(points, start, start + 1)
+  proved require takes_step(points, start, :flat)
 
-  claim has_no_gap(points, result.start, result.end)
+  claim result.start == start and result.is_part_of(points)
 
   var end: Size = start + 1
   while end + 1 < points.size and points[end + 1].value == points[start].value { end += 1 }
@@ -67,12 +75,20 @@ fn moving_from(
   onward: [Advance?],
   thresholds: Thresholds,
 ) -> Stretch {
-  proved require has_no_gap(points, start, start + 1), leap_no_gap(onward, points)
+  spec direction = direction_between(points, start, start + 1)
 
-  claim has_no_gap(points, result.start, result.end)
+  proved require all_finite(points), direction != :flat, takes_step(points, start, direction)
+  proved require are_advances_from(onward, 0, direction, points)
+
+  claim result.start == start and result.is_part_of(points)
 
   var stretch = Stretch { start, end: start + 1, is_unbroken: true }
   while onward[stretch.end] is some(advance) {
+    invariant stretch.start == start and has_no_gap(points, start, stretch.end)
+    invariant direction.leads(recorded_at(points, start), recorded_at(points, stretch.end))
+    invariant stretch.is_unbroken == stretch.always_goes(direction, points)
+    invariant stretch.stays_between_ends(points)
+
     if advance.position != stretch.end + 1 {
       if not is_minor_setback(points, stretch, advance, thresholds) { break }
       stretch.is_unbroken = false
@@ -106,10 +122,14 @@ fn is_minor_setback(
 // Finds each point's advance in one direction, or none if a gap or the end comes first. Each search
 // leaps along the advances that are already known, so together they take linear time.
 fn advances(points: [Point], direction: Direction) -> List<Advance?> {
-  claim leap_no_gap(result, points)
+  proved require all_finite(points), direction != :flat
+
+  claim are_advances_from(result, 0, direction, points)
 
   var found = List<Advance?>.filled(points.size, none)
   for position in reverse 0..points.size {
+    invariant are_advances_from(found, position, direction, points)
+
     found[position] = advance_from(points, position, direction, found)
   }
 
@@ -117,14 +137,18 @@ fn advances(points: [Point], direction: Direction) -> List<Advance?> {
 }
 
 fn advance_from(points: [Point], start: Size, direction: Direction, later: [Advance?]) -> Advance? {
-  proved require start < points.size, leap_no_gap(later, points)
+  proved require all_finite(points), direction != :flat, start < points.size
+  proved require are_advances_from(later, start + 1, direction, points)
 
-  claim if result is some(found) { has_no_gap(points, start, found.position) }
+  claim is_advance(result, start, direction, points)
 
   value = try points[start].value
   if start + 1 == points.size { return none }
   var advance = Advance { position: start + 1, worst: value }
   while direction_of(value, try points[advance.position].value) != direction {
+    invariant start < advance.position < points.size
+    invariant advance.passes_setback(start, direction, points)
+
     leap = try later[advance.position]
     advance.position = leap.position
     if direction_of(leap.worst, advance.worst) == direction { advance.worst = leap.worst }
@@ -133,8 +157,102 @@ fn advance_from(points: [Point], start: Size, direction: Direction, later: [Adva
   advance
 }
 
-spec fn leap_no_gap(onward: [Advance?], points: [Point]) -> Bool {
-  every start, next in onward {
-    if next is some(advance) { has_no_gap(points, start, advance.position) }
+// It crosses no gap, and it's unbroken just if each step goes the way that its ends do.
+pub spec fn Stretch.is_true_of(self, points: [Point]) -> Bool {
+  has_no_gap(points, @start, @end)
+    and @is_unbroken == @always_goes(direction_between(points, @start, @end), points)
+}
+
+// Unlike an overall change, a part hides no peak or dip beyond its ends. It sets off the way that
+// it goes, and doesn't stop while the series carries straight on.
+pub spec fn Stretch.is_part_of(self, points: [Point]) -> Bool {
+  opaque
+
+  direction = direction_between(points, @start, @end)
+  @is_true_of(points)
+    and @stays_between_ends(points)
+    and takes_step(points, @start, direction)
+    and not takes_step(points, @end, direction)
+}
+
+pub proof fn a_span_of_two_parts_is_broken(span: Stretch, first: Stretch, points: [Point]) {
+  require has_no_gap(points, span.start, span.end), not span.is_unbroken
+  require first.is_part_of(points), span.start <= first.start, first.end < span.end
+
+  claim span.is_true_of(points)
+}
+
+// If the two ends are equal, then so is everything between them.
+spec fn Stretch.stays_between_ends(self, points: [Point]) -> Bool {
+  first = recorded_at(points, @start)
+  last = recorded_at(points, @end)
+  every position in @start..@end {
+    first <= recorded_at(points, position) <= last or last <= recorded_at(points, position) <= first
   }
+}
+
+spec fn Stretch.always_goes(self, direction: Direction, points: [Point]) -> Bool {
+  every position in @start..@end { takes_step(points, position, direction) }
+}
+
+// Whether the series goes that way from this position to the next.
+spec fn takes_step(points: [Point], position: Int, direction: Direction) -> Bool {
+  has_step(points, position)
+    and direction.leads(recorded_at(points, position), recorded_at(points, position + 1))
+}
+
+pub spec fn has_step(points: [Point], position: Int) -> Bool {
+  0 <= position < points.size - 1
+    and points[position].value is not none
+    and points[position + 1].value is not none
+}
+
+spec fn direction_between(points: [Point], start: Int, end: Int) -> Direction {
+  (from, to) = (recorded_at(points, start), recorded_at(points, end))
+  if from < to { :rise } else if from > to { :fall } else { :flat }
+}
+
+pub spec fn are_in_order(parts: [Stretch]) -> Bool {
+  every later in 0..parts.size {
+    every earlier in 0..later { parts[earlier].end <= parts[later].start }
+  }
+}
+
+pub spec fn cover_steps_before(parts: [Stretch], end: Int, points: [Point]) -> Bool {
+  every position in 0..end {
+    if has_step(points, position) {
+      any part in parts { part.start <= position < part.end }
+    }
+  }
+}
+
+spec fn are_advances_from(
+  onward: [Advance?],
+  first: Int,
+  direction: Direction,
+  points: [Point],
+) -> Bool {
+  onward.size == points.size and every start, next in onward {
+    if start >= first { is_advance(next, start, direction, points) }
+  }
+}
+
+spec fn is_advance(next: Advance?, start: Int, direction: Direction, points: [Point]) -> Bool {
+  advance = next else return not takes_step(points, start, direction)
+  has_no_gap(points, start, advance.position)
+    and direction.leads(recorded_at(points, start), recorded_at(points, advance.position))
+    and advance.passes_setback(start, direction, points)
+}
+
+// Each point on the way has a value, which is no further on than the start, and no worse than
+// worst.
+spec fn Advance.passes_setback(self, start: Int, direction: Direction, points: [Point]) -> Bool {
+  0 <= start
+    and @position <= points.size
+    and @worst.is_finite()
+    and every position in start..@position {
+      points[position].value is not none
+        and not direction.leads(recorded_at(points, start), recorded_at(points, position))
+        and not direction.leads(recorded_at(points, position), @worst)
+    }
 }
