@@ -42,7 +42,7 @@ pub fn Thresholds.is_valid(self) -> Bool {
 
 pub fn Change.between(from: F64, to: F64, thresholds: Thresholds) -> Change {
   claim identical(result.from, from) and identical(result.to, to)
-  claim if result.multiple is some(word) { is_exactly(word, Exact.of(from), Exact.of(to)) }
+  claim result.multiple_is_exact()
 
   has_ratio = is_base(from) and from != to
   Change {
@@ -116,6 +116,11 @@ pub spec fn Direction.leads(self, from: F64, to: F64) -> Bool {
     :fall => from > to
     :flat => from == to
   }
+}
+
+pub spec fn Change.multiple_is_exact(self) -> Bool {
+  word = @multiple else return true
+  @from.is_finite() and @to.is_finite() and is_exactly(word, Exact.of(@from), Exact.of(@to))
 }
 
 // What each word means, apart from the table that the code reads.

@@ -111,6 +111,7 @@ spec fn Trend.is_measured_on(self, points: [Point]) -> Bool {
   series.has_no_gap(points, @stretch.start, @stretch.end)
     and identical(points[@stretch.start].value, some(@change.from))
     and identical(points[@stretch.end].value, some(@change.to))
+    and @change.multiple_is_exact()
 }
 
 // The positions are those of all the points that the fact is about, each once and in order.
