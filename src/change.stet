@@ -43,6 +43,7 @@ pub fn Thresholds.is_valid(self) -> Bool {
 pub fn Change.between(from: F64, to: F64, thresholds: Thresholds) -> Change {
   claim identical(result.from, from) and identical(result.to, to)
   claim result.multiple_is_exact()
+  claim is_earned(result.strength, from, to, thresholds)
 
   has_ratio = is_base(from) and from != to
   Change {
@@ -63,19 +64,26 @@ pub fn direction_of(from: F64, to: F64) -> Direction {
 }
 
 pub fn strength_of(from: F64, to: F64, thresholds: Thresholds) -> Strength? {
-  if from == to { return none }
-  base = Exact.of(from)
-  amount = base.distance_to(Exact.of(to))
+  claim is_earned(result, from, to, thresholds)
+
+  measure = thresholds.measure
+  if from == to or (measure == :percent and not is_base(from)) { return none }
+  (first, last) = (Exact.of(from), Exact.of(to))
+  amount = first.distance_to(last)
 
   // What a threshold of 1 comes to, in the series' units.
-  step = match thresholds.measure {
+  step = match measure {
     :amount => Exact.whole(1)
-    :percent if is_base(from) => base.times(Exact.of(0.01))
-    :percent => return none
+    :percent => first.hundredth()
   }
 
-  if amount.is_below(step.times(Exact.of(thresholds.slight_below))) { return :slight }
-  if amount.is_below(step.times(Exact.of(thresholds.sharp_from))) { :moderate } else { :sharp }
+  slight_below = Exact.of(thresholds.slight_below)
+  proof scaling_a_limit_is_exact(slight_below, measure, first, last, amount, step)
+  if amount.is_below(step.times(slight_below)) { return :slight }
+
+  sharp_from = Exact.of(thresholds.sharp_from)
+  proof scaling_a_limit_is_exact(sharp_from, measure, first, last, amount, step)
+  if amount.is_below(step.times(sharp_from)) { :moderate } else { :sharp }
 }
 
 // A ratio to zero doesn't exist, and a ratio to a negative number points the wrong way.
@@ -118,9 +126,50 @@ pub spec fn Direction.leads(self, from: F64, to: F64) -> Bool {
   }
 }
 
+// Whether the thresholds give this strength to the change.
+pub spec fn is_earned(strength: Strength?, from: F64, to: F64, thresholds: Thresholds) -> Bool {
+  opaque
+
+  measure = thresholds.measure
+  if from == to or (measure == :percent and not from > 0.0) { return strength is none }
+  if from.is_finite()
+      and Exact.of(from) returns first
+      and to.is_finite()
+      and Exact.of(to) returns last
+      and thresholds.slight_below.is_finite()
+      and Exact.of(thresholds.slight_below) returns low
+      and thresholds.sharp_from.is_finite()
+      and Exact.of(thresholds.sharp_from) returns high {
+    strength
+      == if is_under(low, measure, first, last) {
+        :slight
+      } else if is_under(high, measure, first, last) {
+        :moderate
+      } else {
+        :sharp
+      }
+  }
+}
+
+// Whether |to - from| < limit, or for a percentage, |to - from| / from * 100 < limit.
+spec fn is_under(limit: Exact, measure: Measure, from: Exact, to: Exact) -> Bool {
+  distance = from.scaled_distance_to(to) * limit.bottom()
+  match measure {
+    :amount => distance < limit.top() * from.bottom() * to.bottom()
+    :percent => distance * 100 < limit.top() * from.top() * to.bottom()
+  }
+}
+
 pub spec fn Change.multiple_is_exact(self) -> Bool {
-  word = @multiple else return true
-  @from.is_finite() and @to.is_finite() and is_exactly(word, Exact.of(@from), Exact.of(@to))
+  opaque
+
+  if @multiple is some(word)
+      and @from.is_finite()
+      and Exact.of(@from) returns from
+      and @to.is_finite()
+      and Exact.of(@to) returns to {
+    is_exactly(word, from, to)
+  }
 }
 
 // What each word means, apart from the table that the code reads.
@@ -131,4 +180,34 @@ spec fn is_exactly(word: Multiple, from: Exact, to: Exact) -> Bool {
     :quadrupled => to.is_times(4, 1, from)
     :halved => to.is_times(1, 2, from)
   }
+}
+
+proof fn scaling_a_limit_is_exact(
+  limit: Exact,
+  measure: Measure,
+  from: Exact,
+  to: Exact,
+  amount: Exact,
+  step: Exact,
+) {
+  require amount.top() * from.bottom() * to.bottom()
+    == from.scaled_distance_to(to) * amount.bottom()
+  require match measure {
+    :amount => step.top() == 1 and step.bottom() == 1
+    :percent => step.top() == from.top() and step.bottom() == from.bottom() * 100
+  }
+
+  spec top = step.top() * limit.top()
+  spec bottom = step.bottom() * limit.bottom()
+
+  claim is_under(limit, measure, from, to) == (amount.top() * bottom < top * amount.bottom())
+
+  exact.equal_fractions_compare_alike(
+    amount.top(),
+    amount.bottom(),
+    from.scaled_distance_to(to),
+    from.bottom() * to.bottom(),
+    top,
+    bottom,
+  )
 }

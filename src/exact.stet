@@ -24,10 +24,20 @@ pub fn Exact.of(value: F64) -> Exact {
 
 pub fn Exact.whole(number: Int) -> Exact { Exact { digits: Integer.from_int(number), places: 0 } }
 
+// The number is top() / bottom().
+pub spec fn Exact.top(self) -> Int { @digits.value() }
+
+pub spec fn Exact.bottom(self) -> Int { big.power(10, @places) }
+
 // Whether this number is exactly numerator / denominator times the base.
 pub spec fn Exact.is_times(self, numerator: Int, denominator: Int, base: Exact) -> Bool {
-  @digits.value() * denominator * big.power(10, base.places)
-    == base.digits.value() * numerator * big.power(10, @places)
+  @top() * denominator * base.bottom() == base.top() * numerator * @bottom()
+}
+
+// The distance between two numbers, multiplied by both of their bottoms.
+pub spec fn Exact.scaled_distance_to(self, other: Exact) -> Int {
+  difference = @top() * other.bottom() - other.top() * @bottom()
+  max(difference, -difference)
 }
 
 pub fn Exact.is_zero(self) -> Bool { @digits.is_zero() }
@@ -48,16 +58,31 @@ pub fn Exact.plus(self, other: Exact) -> Exact {
 }
 
 pub fn Exact.distance_to(self, other: Exact) -> Exact {
+  claim result.top() * @bottom() * other.bottom() == @scaled_distance_to(other) * result.bottom()
+
   places = max(@places, other.places)
-  Exact { digits: @digits_at(places).sub(other.digits_at(places)).abs(), places }
+  difference = @digits_at(places).sub(other.digits_at(places))
+  prove difference.value() * @bottom() * other.bottom()
+    == (@top() * other.bottom() - other.top() * @bottom()) * big.power(10, places)
+  prove (difference.value() < 0) == (@top() * other.bottom() < other.top() * @bottom())
+  Exact { digits: difference.abs(), places }
 }
 
 pub fn Exact.times(self, other: Exact) -> Exact {
+  claim result.top() == @top() * other.top() and result.bottom() == @bottom() * other.bottom()
+
+  proof big.exponents_add(10, @places, other.places)
   Exact { digits: @digits.mul(other.digits), places: @places + other.places }
 }
 
 pub fn Exact.times_int(self, factor: Int) -> Exact {
   Exact { digits: @digits.mul_int(factor), places: @places }
+}
+
+pub fn Exact.hundredth(self) -> Exact {
+  claim result.top() == @top() and result.bottom() == @bottom() * 100
+
+  Exact { digits: @digits, places: @places + 2 }
 }
 
 // A tie is rounded away from zero.
@@ -78,10 +103,25 @@ pub fn Exact.unsigned_text(self) -> Text {
   if @places == 0 { whole } else { "{whole}.{digits[point..]}" }
 }
 
-fn Exact.digits_at(self, places: Size) -> Integer { shifted(@digits, places - @places) }
+fn Exact.digits_at(self, places: Size) -> Integer {
+  claim result.value() * @bottom() == @top() * big.power(10, places)
+
+  zeros: Size = places - @places
+  proof big.exponents_add(10, zeros, @places)
+  shifted(@digits, zeros)
+}
 
 fn shifted(digits: Integer, zeros: Size) -> Integer {
   claim result.value() == digits.value() * big.power(10, zeros)
 
   if zeros == 0 { digits } else { digits.mul(Integer.from_int(10).pow(zeros)) }
+}
+
+// If a / b == c / d, then either both are below e / f, or neither is.
+pub proof fn equal_fractions_compare_alike(a: Int, b: Int, c: Int, d: Int, e: Int, f: Int) {
+  require b > 0, d > 0, a * d == c * b
+
+  claim (a * f < e * b) == (c * f < e * d)
+
+  prove (e * b - a * f) * d == (e * d - c * f) * b
 }

@@ -36,6 +36,7 @@ pub fn find(points: [Point], thresholds: Thresholds) -> List<Fact> {
   proved require series.all_finite(points)
 
   claim every fact in result { fact.is_true_of(points) }
+  claim every fact in result { fact.is_judged_by(thresholds) }
 
   missing = series.missing_positions(points)
   extremes = series.extremes(points) else return [:no_data(missing)]
@@ -76,6 +77,7 @@ fn trend_over(points: [Point], stretch: Stretch, thresholds: Thresholds) -> Tren
   proved require series.has_no_gap(points, stretch.start, stretch.end)
 
   claim result.stretch == stretch and result.is_measured_on(points)
+  claim result.is_judged_by(thresholds)
 
   from = value_at(points, stretch.start)
   to = value_at(points, stretch.end)
@@ -83,6 +85,8 @@ fn trend_over(points: [Point], stretch: Stretch, thresholds: Thresholds) -> Tren
 }
 
 pub spec fn Fact.is_true_of(self, points: [Point]) -> Bool {
+  opaque
+
   match self {
     // It's never unbroken, so one that ends where it began has varied in between.
     :overall(trend) => trend.is_measured_on(points)
@@ -112,6 +116,18 @@ spec fn Trend.is_measured_on(self, points: [Point]) -> Bool {
     and identical(points[@stretch.start].value, some(@change.from))
     and identical(points[@stretch.end].value, some(@change.to))
     and @change.multiple_is_exact()
+}
+
+// It's slight or sharp just if these thresholds make it so.
+pub spec fn Fact.is_judged_by(self, thresholds: Thresholds) -> Bool {
+  match self {
+    :overall(trend) | :stretch(trend) => trend.is_judged_by(thresholds)
+    :extremes(_) | :constant(_) | :missing(_) | :no_data(_) => true
+  }
+}
+
+spec fn Trend.is_judged_by(self, thresholds: Thresholds) -> Bool {
+  change.is_earned(@change.strength, @change.from, @change.to, thresholds)
 }
 
 // The positions are those of all the points that the fact is about, each once and in order.
