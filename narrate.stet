@@ -67,6 +67,11 @@ Problem is Shown {
 pub fn describe(points: [Point], options: Options = Options {}) -> Description fails Problem {
   claim succeeds == is_describable(points, options.thresholds)
   claim if succeeds { result.sentences.size <= options.max_sentences }
+  claim if succeeds and options.max_sentences > 0 { not result.sentences.is_empty() }
+  claim if succeeds {
+    facts.has_no_repeats(result.sentences.map(sentence => sentence.fact))
+  }
+
   claim if succeeds {
     every sentence in result.sentences { sentence.fact.is_true_of(points) }
   }

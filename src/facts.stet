@@ -37,6 +37,7 @@ pub fn find(points: [Point], thresholds: Thresholds) -> List<Fact> {
 
   claim every fact in result { fact.is_true_of(points) }
   claim every fact in result { fact.is_judged_by(thresholds) }
+  claim not result.is_empty() and has_no_repeats(result)
 
   missing = series.missing_positions(points)
   extremes = series.extremes(points) else return [:no_data(missing)]
@@ -147,5 +148,25 @@ spec fn Fact.is_about(self, position: Int, point: Point) -> Bool {
     :extremes(both) => point.value == both.highest.value or point.value == both.lowest.value
     :constant(_) => point.value is not none
     :missing(_) | :no_data(_) => point.value is none
+  }
+}
+
+pub spec fn has_no_repeats(told: [Fact]) -> Bool {
+  every later in 0..told.size {
+    every earlier in 0..later { not told[later].repeats(told[earlier]) }
+  }
+}
+
+// There's only one fact of each kind, apart from stretches that share no step.
+pub spec fn Fact.repeats(self, other: Fact) -> Bool {
+  match self {
+    :stretch(this) => other is :stretch(that)
+      and this.stretch.start < that.stretch.end
+      and that.stretch.start < this.stretch.end
+    :overall(_) => other is :overall(_)
+    :extremes(_) => other is :extremes(_)
+    :constant(_) => other is :constant(_)
+    :missing(_) => other is :missing(_)
+    :no_data(_) => other is :no_data(_)
   }
 }

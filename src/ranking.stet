@@ -22,6 +22,9 @@ pub fn rank(found: [Fact], points: [Point]) -> List<Fact> {
     any given in found { identical(fact, given) }
   }
 
+  claim is_permutation(result, found)
+  claim if facts.has_no_repeats(found) { facts.has_no_repeats(result) }
+
   frame = Frame.around(points)
   standings = found.map(fact => standing_of(fact, frame))
   var order = List.filled_by(found.size, index => index)
@@ -35,6 +38,9 @@ pub fn fit(ranked: [Fact], room: Size) -> List<Fact> {
   claim every fact in result {
     any given in ranked { identical(fact, given) }
   }
+
+  claim is_permutation(result, ranked[..min(room, ranked.size)])
+  claim if facts.has_no_repeats(ranked) { facts.has_no_repeats(result) }
 
   ranked.first_items(room).sorted_by(reading_order)
 }
