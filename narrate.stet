@@ -68,20 +68,17 @@ pub fn describe(points: [Point], options: Options = Options {}) -> Description f
   claim succeeds == is_describable(points, options.thresholds)
   claim if succeeds { result.sentences.size <= options.max_sentences }
   claim if succeeds and options.max_sentences > 0 { not result.sentences.is_empty() }
-  claim if succeeds {
-    facts.has_no_repeats(result.sentences.map(sentence => sentence.fact))
+  claim if succeeds { facts.has_no_repeats(result.told_facts()) }
+  claim if succeeds and result.sentences.size < options.max_sentences {
+    facts.leave_nothing_out(result.told_facts(), points)
   }
 
   claim if succeeds {
-    every sentence in result.sentences { sentence.fact.is_true_of(points) }
-  }
-
-  claim if succeeds {
-    every sentence in result.sentences { sentence.fact.is_judged_by(options.thresholds) }
-  }
-
-  claim if succeeds {
-    every sentence in result.sentences { sentence.fact.is_supported_by(sentence.positions, points) }
+    every sentence in result.sentences {
+      sentence.fact.is_true_of(points)
+        and sentence.fact.is_judged_by(options.thresholds)
+        and sentence.fact.is_supported_by(sentence.positions, points)
+    }
   }
 
   check_input(points, options.thresholds)
@@ -91,6 +88,8 @@ pub fn describe(points: [Point], options: Options = Options {}) -> Description f
     fact.is_true_of(points) and fact.is_judged_by(options.thresholds)
   }
 
+  prove facts.leave_nothing_out(ranked, points)
+  prove if chosen.size < options.max_sentences { facts.leave_nothing_out(chosen, points) }
   writer = Writer {
     points,
     wording: options.wording,
@@ -109,6 +108,7 @@ pub fn describe(points: [Point], options: Options = Options {}) -> Description f
     told.push(Sentence { text, positions: fact.positions(), fact })
   }
 
+  prove identical(told.map(sentence => sentence.fact), chosen)
   Description { sentences: told }
 }
 
@@ -133,3 +133,5 @@ pub spec fn is_describable(points: [Point], thresholds: Thresholds) -> Bool {
     and series.all_finite(points)
     and every point in points { not point.label.is_blank() }
 }
+
+pub spec fn Description.told_facts(self) -> [Fact] { @sentences.map(sentence => sentence.fact) }

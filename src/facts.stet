@@ -38,6 +38,7 @@ pub fn find(points: [Point], thresholds: Thresholds) -> List<Fact> {
   claim every fact in result { fact.is_true_of(points) }
   claim every fact in result { fact.is_judged_by(thresholds) }
   claim not result.is_empty() and has_no_repeats(result)
+  claim leave_nothing_out(result, points)
 
   missing = series.missing_positions(points)
   extremes = series.extremes(points) else return [:no_data(missing)]
@@ -46,6 +47,7 @@ pub fn find(points: [Point], thresholds: Thresholds) -> List<Fact> {
 
   var found = parts.map(part => Fact.stretch(trend_over(points, part, thresholds)))
   prove every fact in found { fact.is_true_of(points) }
+  prove tell_every_step(found, points)
   if whole is some(span) and parts.size > 1 {
     prove parts[0].is_part_of(points) and parts[1].is_part_of(points)
     prove points[parts[0].start].value is not none and points[parts[1].end].value is not none
@@ -169,4 +171,34 @@ pub spec fn Fact.repeats(self, other: Fact) -> Bool {
     :missing(_) => other is :missing(_)
     :no_data(_) => other is :no_data(_)
   }
+}
+
+// The facts tell of every step, of any missing data, and of the extremes if any values differ.
+pub spec fn leave_nothing_out(told: [Fact], points: [Point]) -> Bool {
+  tell_every_step(told, points) and tell_any_gaps(told, points) and tell_any_extremes(told, points)
+}
+
+spec fn tell_every_step(told: [Fact], points: [Point]) -> Bool {
+  every position in 0..points.size {
+    if stretches.has_step(points, position) {
+      any fact in told {
+        fact is :stretch(trend) and trend.stretch.start <= position < trend.stretch.end
+      }
+    }
+  }
+}
+
+pub spec fn tell_any_gaps(told: [Fact], points: [Point]) -> Bool {
+  (every point in points { point.value is not none })
+    or any fact in told { fact is :missing(_) | :no_data(_) }
+}
+
+spec fn tell_any_extremes(told: [Fact], points: [Point]) -> Bool {
+  varies = any first in points {
+    any second in points {
+      first.value is some(low) and second.value is some(high) and low < high
+    }
+  }
+
+  not varies or any fact in told { fact is :extremes(_) }
 }
