@@ -73,6 +73,12 @@ pub fn describe(points: [Point], options: Options = Options {}) -> Description f
     facts.leave_nothing_out(result.told_facts(), points)
   }
 
+  // However short it is, a paragraph doesn't dwell on part of the series and keep quiet about a
+  // gap.
+  claim if succeeds and result.told_facts().any(fact => ranking.is_partial(fact, points)) {
+    facts.tell_any_gaps(result.told_facts(), points)
+  }
+
   claim if succeeds {
     every sentence in result.sentences {
       sentence.fact.is_true_of(points)

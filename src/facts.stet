@@ -107,7 +107,7 @@ pub spec fn Fact.is_true_of(self, points: [Point]) -> Bool {
   }
 }
 
-spec fn is_recorded_span(span: Stretch, points: [Point]) -> Bool {
+pub spec fn is_recorded_span(span: Stretch, points: [Point]) -> Bool {
   series.has_no_gap(points, span.start, span.end) and every position, point in points {
     if point.value is not none { span.start <= position <= span.end }
   }

@@ -24,12 +24,38 @@ pub fn rank(found: [Fact], points: [Point]) -> List<Fact> {
 
   claim is_permutation(result, found)
   claim if facts.has_no_repeats(found) { facts.has_no_repeats(result) }
+  claim every later in 0..result.size {
+    every earlier in 0..later {
+      not (result[later] is :missing(_) and is_partial(result[earlier], points))
+    }
+  }
 
   frame = Frame.around(points)
   standings = found.map(fact => standing_of(fact, frame))
-  var order = List.filled_by(found.size, index => index)
-  order.sort_with((a, b) => standings[a].outranks(standings[b]))
-  order.map(index => found[index])
+  prove every index, fact in found {
+    if fact is :missing(_) { standings[index].tier == :caveat }
+  }
+
+  prove every index, fact in found {
+    if is_partial(fact, points) { standings[index].tier == :detail }
+  }
+
+  order_of(standings).map(index => found[index])
+}
+
+// Returns the indexes of the standings, best first.
+fn order_of(standings: [Standing]) -> List<Int> {
+  claim is_permutation(result, range_list(0, standings.size))
+  claim every index in result { 0 <= index < standings.size }
+  claim result.sorted((a, b) => Int(standings[a].tier) < Int(standings[b].tier))
+
+  var order = List.filled_by(standings.size, index => Int(index))
+  order.sort_with((a, b) => standings[a].outweighs(standings[b]))
+
+  // This sort is stable. It's separate so that the proof of the tiers' order needn't show that
+  // every two weights, which may be of any size, can be compared.
+  order.sort_by_int(index => Int(standings[index].tier))
+  order
 }
 
 // Takes the best of the ranked facts, and puts them in the order that they're read.
@@ -55,6 +81,11 @@ fn reading_order(fact: Fact) -> (Int, Int) {
 }
 
 fn standing_of(fact: Fact, frame: Frame) -> Standing {
+  claim if fact is :missing(_) { result.tier == :caveat }
+  claim if fact is :stretch(trend) and result.tier != :detail {
+    frame.recorded is some(span) and trend.stretch.steps() == span.steps()
+  }
+
   match fact {
     :overall(trend) | :stretch(trend) => standing_of_trend(trend, frame)
     :extremes(_) => {
@@ -91,6 +122,8 @@ fn standing_of_trend(trend: Trend, frame: Frame) -> Standing {
 }
 
 fn Frame.around(points: [Point]) -> Frame {
+  claim if result.recorded is some(span) { facts.is_recorded_span(span, points) }
+
   height = series.extremes(points).map(both => amount_of(both.lowest.value, both.highest.value))
   Frame {
     width: points.size - 1,
@@ -99,8 +132,14 @@ fn Frame.around(points: [Point]) -> Frame {
   }
 }
 
-fn Standing.outranks(self, other: Standing) -> Bool {
-  if @tier != other.tier { return Int(@tier) < Int(other.tier) }
+fn Standing.outweighs(self, other: Standing) -> Bool {
   by_weight = @weight.compare(other.weight)
   by_weight > 0 or (by_weight == 0 and @start > other.start)
+}
+
+// Whether it's a stretch that leaves out some of the recorded values.
+pub spec fn is_partial(fact: Fact, points: [Point]) -> Bool {
+  fact is :stretch(trend)
+    and series.has_no_gap(points, trend.stretch.start, trend.stretch.end)
+    and not facts.is_recorded_span(trend.stretch, points)
 }
