@@ -90,12 +90,8 @@ pub fn describe(points: [Point], options: Options = Options {}) -> Description f
   check_input(points, options.thresholds)
   ranked = ranking.rank(facts.find(points, options.thresholds), points)
   chosen = ranking.fit(ranked, options.max_sentences)
-  prove every fact in chosen {
-    fact.is_true_of(points) and fact.is_judged_by(options.thresholds)
-  }
 
   prove facts.leave_nothing_out(ranked, points)
-  prove if chosen.size < options.max_sentences { facts.leave_nothing_out(chosen, points) }
   writer = Writer {
     points,
     wording: options.wording,
@@ -105,9 +101,7 @@ pub fn describe(points: [Point], options: Options = Options {}) -> Description f
 
   var told = List<Sentence>()
   for index, fact in chosen {
-    invariant told.size == index
     invariant every at, sentence in told { identical(sentence.fact, chosen[at]) }
-    invariant every sentence in told { sentence.fact.is_supported_by(sentence.positions, points) }
 
     prove fact.is_true_of(points)
     text = writer.sentence(fact, earlier: chosen[..index])

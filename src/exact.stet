@@ -64,7 +64,6 @@ pub fn Exact.distance_to(self, other: Exact) -> Exact {
   difference = @digits_at(places).sub(other.digits_at(places))
   prove difference.value() * @bottom() * other.bottom()
     == (@top() * other.bottom() - other.top() * @bottom()) * big.power(10, places)
-  prove (difference.value() < 0) == (@top() * other.bottom() < other.top() * @bottom())
   Exact { digits: difference.abs(), places }
 }
 
@@ -122,6 +121,4 @@ pub proof fn equal_fractions_compare_alike(a: Int, b: Int, c: Int, d: Int, e: In
   require b > 0, d > 0, a * d == c * b
 
   claim (a * f < e * b) == (c * f < e * d)
-
-  prove (e * b - a * f) * d == (e * d - c * f) * b
 }

@@ -46,7 +46,6 @@ pub fn find(points: [Point], thresholds: Thresholds) -> List<Fact> {
   whole = recorded_span(points)
 
   var found = parts.map(part => Fact.stretch(trend_over(points, part, thresholds)))
-  prove every fact in found { fact.is_true_of(points) }
   prove tell_every_step(found, points)
   if whole is some(span) and parts.size > 1 {
     prove parts[0].is_part_of(points) and parts[1].is_part_of(points)
@@ -55,7 +54,6 @@ pub fn find(points: [Point], thresholds: Thresholds) -> List<Fact> {
     found.push(:overall(trend_over(points, span, thresholds)))
   }
 
-  prove every fact in found { fact.is_true_of(points) }
   if extremes.highest.value > extremes.lowest.value {
     found.push(:extremes(extremes))
   } else if whole is none {

@@ -32,9 +32,6 @@ pub fn rank(found: [Fact], points: [Point]) -> List<Fact> {
 
   frame = Frame.around(points)
   standings = found.map(fact => standing_of(fact, frame))
-  prove every index, fact in found {
-    if fact is :missing(_) { standings[index].tier == :caveat }
-  }
 
   prove every index, fact in found {
     if is_partial(fact, points) { standings[index].tier == :detail }

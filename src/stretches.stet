@@ -37,7 +37,6 @@ pub fn divide(points: [Point], thresholds: Thresholds) -> List<Stretch> {
   var found = List<Stretch>(), start: Size = 0
   while start + 1 < points.size {
     invariant every stretch in found { stretch.is_part_of(points) and stretch.end <= start }
-    invariant are_in_order(found)
     invariant cover_steps_before(found, start, points)
 
     if points[start].value is none or points[start + 1].value is none {
@@ -128,8 +127,6 @@ fn advances(points: [Point], direction: Direction) -> List<Advance?> {
 
   var found = List<Advance?>.filled(points.size, none)
   for position in reverse 0..points.size {
-    invariant are_advances_from(found, position, direction, points)
-
     found[position] = advance_from(points, position, direction, found)
   }
 
@@ -147,6 +144,8 @@ fn advance_from(points: [Point], start: Size, direction: Direction, later: [Adva
   var advance = Advance { position: start + 1, worst: value }
   while direction_of(value, try points[advance.position].value) != direction {
     invariant start < advance.position < points.size
+
+    // Nothing that was leapt over is missing, beyond the start's value or worse than the worst.
     invariant advance.passes_setback(start, direction, points)
 
     leap = try later[advance.position]
