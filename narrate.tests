@@ -23,6 +23,14 @@ test "each sentence comes with its positions" {
   ]
 }
 
+test "a paragraph has four sentences by default, with a space between them" {
+  expect paragraph([1.0, 3.0, 2.0, 8.0])
+    == "Overall, the value rose sharply, by 700%, from 1 in Jan to 8 in Apr. "
+      + "It tripled from 1 in Jan to 3 in Feb. "
+      + "It then fell sharply, by about 33.3%, from 3 in Feb to 2 in Mar. "
+      + "It then quadrupled from 2 in Mar to 8 in Apr."
+}
+
 test "a change is worded by its size" {
   expect headline([100.0, 110.0]) == "The value rose by 10% from 100 in Jan to 110 in Feb."
   expect headline([30.0, 29.0])
@@ -132,6 +140,16 @@ test "the user's words, units and thresholds are used" {
 test "input that can't be described is refused" {
   expect paragraph([1.0, each(F64.nan(), F64.infinity(), -F64.infinity())]) fails :not_finite(1)
   expect describe([Point { label: " ", value: 1.0 }]) fails :blank_label(0)
+}
+
+test "a refusal says what's wrong, and where" {
+  expect describe([
+    Point { label: "May", value: 1.0 },
+    Point { label: "", value: none },
+  ]) fails :blank_label(1)
+  expect Problem.blank_label(1).text() == "the label at position 1 is blank"
+  expect Problem.not_finite(2).text().starts_with("the value at position 2 isn't finite")
+  expect Problem.bad_thresholds.text().ends_with("0 <= slight_below <= sharp_from")
 }
 
 test "thresholds that make no sense are refused" {
