@@ -55,7 +55,7 @@ The series is divided into stretches that rise, fall or hold exactly steady. A g
 1. The change from the first recorded value to the last, if no gap lies between them and it covers at least half of the series' range.
 2. The highest and lowest values. They come last instead if they're just the two ends of that change.
 3. Which data is missing.
-4. The stretches, and a smaller overall change, by their share of the series' range plus their share of its length. Of two equals, the later wins.
+4. The stretches, and a smaller overall change, by their share of the series' range plus their share of its length, or just by length if it has no range. Of two equals, the later wins.
 
 The best are then told in reading order: the overall change, the stretches, the extremes and the gaps.
 
@@ -63,16 +63,31 @@ A value means the decimal that it prints as, and arithmetic on it is exact, so 0
 
 ## What's proved
 
-These hold of the fact behind each sentence, for every input:
+These are claims of `describe`, for every input. They hold of the fact behind each sentence:
 
-- No recorded value is above the highest or below the lowest, and each lists exactly the positions that tie for it.
+- No recorded value is above the highest or below the lowest, and each lists exactly the positions that tie for it, once each.
 - No rise, fall or steady spell crosses missing data, and its direction is that of the values at its two ends.
+- Every value in a stretch lies between its two ends, so a steady spell never varies. A stretch `is_unbroken` just if every step goes its way.
+- An overall change runs from the first recorded value to the last. If those are equal, the series varied in between.
 - There's no percentage or multiple from a zero or negative base.
-- Doubled, tripled, quadrupled and halved are exact for the two values' decimals. Reading a float's decimal is only tested.
+- Doubled, tripled, quadrupled and halved are exact, and a change is slight or sharp just if your thresholds make it so.
 - The positions that are called missing are exactly those that are.
+- The sentence's `positions` are exactly those of the points that its fact is about, in order and once each.
 
-It's also proved that there are never more sentences than you asked for, and that `describe` refuses exactly the input listed above. The proofs cover calls that return, and don't rule out a panic.
+And these hold of the facts that are chosen:
+
+- There are never more than you asked for, and there's at least one unless you asked for none.
+- None is told twice, and no two stretches share a step.
+- If there are fewer than you asked for, they cover every step between two recorded neighbors, any missing data, and the extremes if any values differ.
+- If one is a stretch over just some of the recorded values, then any missing data is told too.
+
+It's also proved that `describe` refuses exactly the input listed above.
+
+The proofs stop in three places. They say nothing of a sentence's `text`. Those about multiples and thresholds start from each number's decimal, and reading that from a float is only tested. And they cover calls that return, so they don't rule out a panic or an endless loop. Indexes and arithmetic that the compiler can't prove safe are checked at run time.
 
 ## What's only tested
 
-Turning a fact into its words and its `positions`, the figures of percentages and amounts, "slight" and "sharp", where stretches divide and what happens inside one, and the ranking. tests/reader.tests reads the finished sentences back and checks them against the data, for thousands of series. test/large.stet describes a million points, which takes a few seconds at worst.
+- **The words,** including "then", units, rounding, and the figures of percentages and amounts. So is that an exact multiple always gets its word. tests/reader.tests reads the finished sentences back and checks them against the data, for thousands of series, with varied thresholds, units, wording and sentence limits.
+- **Which setbacks stay inside a stretch, when there's an overall change or a constant value to tell, the rest of the ranking, and the reading order.** tests/choice.tests compares those with a plain model of "How it chooses", at every sentence limit.
+- **Which `Problem` a refusal gives.**
+- **Size.** test/large.stet describes a million points, which takes a few seconds at worst.
