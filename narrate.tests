@@ -66,6 +66,11 @@ test "rounding doesn't make the two ends of a change look alike" {
     == "The value rose slightly, by about 1%, from about 3.01 in Jan to about 3.04 in Feb."
 }
 
+test "rounding doesn't make the highest and lowest values look alike" {
+  expect headline([3.2, 3.4, 3.1, 3.2], Options { unit: Unit { places: 0 } })
+    == "The value was highest in Feb, at 3.4, and lowest in Mar, at 3.1."
+}
+
 test "a series that comes back isn't called steady" {
   expect paragraph([5.0, 9.0, 5.0])
     .starts_with("The value stood at 5 in Jan and again in Mar, but varied in between.")
