@@ -185,6 +185,18 @@ test "any finite values can be described with any options" (values: List<F64?>, 
     == (options.max_sentences == 0)
 }
 
+// A sentence states each of its values once, so a figure that comes twice stands for two of them.
+test "no sentence gives two values the same figure" (level: i8, offsets: List<i8?>, scale: u8) {
+  step = 0.1.powi(scale % 8)
+  points = monthly(offsets.map(offset => offset.map(steps => F64(level) + F64(steps) * step)))
+  unit = Unit { suffix: "kg", places: each(0, 2) }
+  for sentence in describe(points, Options { max_sentences: points.size + 3, unit }).sentences {
+    weights = sentence.text.words().filter(word => word.contains("kg"))
+    figures = weights.map(word => word.cut('k').0.to_float() else panic("a weight is a number"))
+    expect figures.all(figure => figures.count(other => other == figure) == 1)
+  }
+}
+
 test "the largest and smallest floats are described in full" {
   expect headline([F64.max_value(), 5e-324]).contains("by more than 99.9%, from 179,769,313,")
   expect headline([-F64.max_value(), F64.max_value()], Options { change_unit: Unit {} })
