@@ -17,7 +17,7 @@
 - A setback or a pause stays inside a rise or a fall if it's slight, doesn't go back past the stretch's start, and the series then goes on beyond where it was. It also has to be brief: no more points than half of the stretch so far, or a twentieth of the series, whichever is more.
 - With thresholds in percent, a change from zero or below is neither slight nor sharp. Unless there's a `change_unit`, its sentence gives just the two values.
 - A percentage has at most one decimal place. One that would round to 0 is "less than 0.1%", and one that would round up to 100 is "more than 99.9%".
-- A number gets more places than its unit asks for if it would otherwise look like zero, or like the other end of its change. The highest and lowest values are rounded separately, so both can be "about 3".
+- A number gets more places than its unit asks for if it would otherwise look like zero, or like the other value in its sentence. That other value then gets as many.
 - If all the recorded values are equal, none is called highest or lowest.
 - "Then" only joins two stretches that touch.
 - A series with no values gets one sentence that says so. If it has no points either, that sentence has no positions.

@@ -47,7 +47,7 @@ fn Writer.stretch(self, subject: Str, trend: Trend) -> Text {
 }
 
 fn Writer.movement(self, trend: Trend) -> Text {
-  (from, to) = units.write_pair(Exact.of(trend.change.from), Exact.of(trend.change.to), @unit)
+  (from, to) = @value_pair(trend.change.from, trend.change.to)
   span = "from {from} {@when(trend.stretch.start)} to {to} {@when(trend.stretch.end)}"
   "{@verb_phrase(trend.change)} {span}"
 }
@@ -88,12 +88,15 @@ fn Writer.extremes(self, subject: Str, extremes: Extremes) -> Text {
   // A missing value could have been higher or lower.
   scope = if @points.any(point => point.value is none) { "among the recorded values, " } else { "" }
   was = if @wording.is_plural { "were" } else { "was" }
-  "{scope}{subject} {was} highest {@extreme(extremes.highest)}, and lowest {@extreme(extremes.lowest)}"
+  (high, low) = @value_pair(extremes.highest.value, extremes.lowest.value)
+  highest = @extreme(extremes.highest.positions, high)
+  lowest = @extreme(extremes.lowest.positions, low)
+  "{scope}{subject} {was} highest {highest}, and lowest {lowest}"
 }
 
-fn Writer.extreme(self, level: Level) -> Text {
-  at = if level.positions.size > 1 { "tied at" } else { "at" }
-  "{@when_each(level.positions)}, {at} {@value(level.value)}"
+fn Writer.extreme(self, positions: [Size], value: Str) -> Text {
+  at = if positions.size > 1 { "tied at" } else { "at" }
+  "{@when_each(positions)}, {at} {value}"
 }
 
 fn Writer.constant(self, subject: Str, level: Level) -> Text {
@@ -102,6 +105,10 @@ fn Writer.constant(self, subject: Str, level: Level) -> Text {
 }
 
 fn Writer.value(self, value: F64) -> Text { units.write(Exact.of(value), @unit) }
+
+fn Writer.value_pair(self, first: F64, second: F64) -> (Text, Text) {
+  units.write_pair(Exact.of(first), Exact.of(second), @unit)
+}
 
 fn Writer.when(self, position: Size) -> Text { @when_each([position]) }
 

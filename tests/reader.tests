@@ -102,13 +102,14 @@ fn Reader.audit_extremes(self, text: Str, cited: [Int]) {
   was = if @options.wording.is_plural { "were" } else { "was" }
   expect text.starts_with("Among the recorded values") == (recorded.size < @tenths.size)
   expect cited == @positions_of(value => value == high or value == low)
-  expect text.ends_with(" {was} highest {@extreme(high)}, and lowest {@extreme(low)}.")
+  (highest, lowest) = (@extreme(high, beside: low), @extreme(low, beside: high))
+  expect text.ends_with(" {was} highest {highest}, and lowest {lowest}.")
 }
 
-fn Reader.extreme(self, level: Int) -> Text {
+fn Reader.extreme(self, level: Int, beside: Int) -> Text {
   holders = @positions_of(value => value == level)
   tied = if holders.size > 1 { "tied " } else { "" }
-  "{@when(holders)}, {tied}at {quantity(level, @options.unit)}"
+  "{@when(holders)}, {tied}at {quantity(level, @options.unit, beside)}"
 }
 
 fn Reader.audit_trend(self, text: Str, cited: [Int]) {
