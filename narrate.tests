@@ -142,6 +142,13 @@ test "the user's words, units and thresholds are used" {
   expect headline([4.0, 4.0], options) == "The lake stayed at 4°C from Jan to Feb."
 }
 
+test "an abbreviation's period also ends its sentence" {
+  points = [Point { label: "Jan.", value: 1.0 }, Point { label: "Feb.", value: 2.0 }]
+  expect describe(points, Options { unit: Unit { suffix: " oz." } }).text()
+    == "The value doubled from 1 oz. in Jan. to 2 oz. in Feb. "
+      + "It was highest in Feb., at 2 oz., and lowest in Jan., at 1 oz."
+}
+
 test "input that can't be described is refused" {
   expect paragraph([1.0, each(F64.nan(), F64.infinity(), -F64.infinity())]) fails :not_finite(1)
   expect describe([Point { label: " ", value: 1.0 }]) fails :blank_label(0)
