@@ -53,8 +53,10 @@ fn list_with_others(take names: List<Text>, others: Int) -> Text {
 pub fn as_sentence(clause: Str) -> Text {
   require not clause.is_empty()
 
+  // An abbreviation's period serves for the sentence too.
+  period = if clause.ends_with(".") { "" } else { "." }
   (first_word, _) = clause.cut(' ')
-  if first_word.chars.any(letter => unicode.is_upper(letter)) { return "{clause}." }
+  if first_word.chars.any(letter => unicode.is_upper(letter)) { return "{clause}{period}" }
   initial = clause.chars.first() else panic("a clause isn't empty")
-  "{unicode.title_char(initial)}{clause[initial.utf8_size()..]}."
+  "{unicode.title_char(initial)}{clause[initial.utf8_size()..]}{period}"
 }
