@@ -149,6 +149,13 @@ test "an abbreviation's period also ends its sentence" {
       + "It was highest in Feb., at 2 oz., and lowest in Jan., at 1 oz."
 }
 
+test "labels that need no preposition can do without one" {
+  points = [Point { label: "yesterday", value: 1.0 }, Point { label: "today", value: 2.0 }]
+  expect describe(points, Options { wording: Wording { preposition: "" } }).text()
+    == "The value doubled from 1 yesterday to 2 today. "
+      + "It was highest today, at 2, and lowest yesterday, at 1."
+}
+
 test "input that can't be described is refused" {
   expect paragraph([1.0, each(F64.nan(), F64.infinity(), -F64.infinity())]) fails :not_finite(1)
   expect describe([Point { label: " ", value: 1.0 }]) fails :blank_label(0)
