@@ -1,5 +1,5 @@
 // Checks the joins between the user's words and the package's, in every kind of sentence.
-import narrate { Options, Point, Unit, Wording }
+import narrate { Measure, Options, Point, Thresholds, Unit, Wording }
 
 // Describes every series of up to three points from a few values, with room for everything.
 fn every_sentence(options: Options, label: Str) -> List<Text> {
@@ -25,5 +25,19 @@ test "each sentence ends in one period, whichever words are abbreviated" {
 
   for text in every_sentence(options, label: each("noon", "5 p.m.")) {
     expect text.ends_with(".") and not text.contains("..")
+  }
+}
+
+test "a word that's left out leaves no stray space" {
+  wording = Wording {
+    slightly: each("a little", "", " "),
+    sharply: each("a lot", "", " "),
+    preposition: each("as of", "", " "),
+  }
+
+  thresholds = Thresholds { slight_below: 0.5, sharp_from: 2.0, measure: each(Measure.all) }
+  for text in every_sentence(Options { wording, thresholds }, label: "today") {
+    expect text == text.words().list().join(" ")
+    expect not text.contains(" ,") and not text.contains(" .")
   }
 }
