@@ -63,8 +63,8 @@ fn Writer.verb_phrase(self, change: Change) -> Text {
   }
 
   match @size_of(change) {
-    some(size) => if adverb.is_empty() { "{verb} by {size}" } else { "{verb} {adverb}, by {size}," }
-    none => if adverb.is_empty() { verb } else { "{verb} {adverb}" }
+    some(size) => if adverb.is_blank() { "{verb} by {size}" } else { "{verb} {adverb}, by {size}," }
+    none => if adverb.is_blank() { verb } else { "{verb} {adverb}" }
   }
 }
 
@@ -113,5 +113,6 @@ fn Writer.value_pair(self, first: F64, second: F64) -> (Text, Text) {
 fn Writer.when(self, position: Size) -> Text { @when_each([position]) }
 
 fn Writer.when_each(self, positions: [Size]) -> Text {
-  "{@wording.preposition} {list_points(positions, @points, @wording.max_labels)}"
+  labels = list_points(positions, @points, @wording.max_labels)
+  if @wording.preposition.is_blank() { labels } else { "{@wording.preposition} {labels}" }
 }

@@ -13,10 +13,10 @@ pub data Wording {
   rose: Text = "rose",
   fell: Text = "fell",
   held_steady: Text = "held steady",
-  // Either adverb may be empty, to leave it out.
+  // Either adverb may be blank, to leave it out.
   slightly: Text = "slightly",
   sharply: Text = "sharply",
-  // Goes before a label, as in "in May", "on Monday" or "at noon".
+  // Goes before a label, as in "in May", "on Monday" or "at noon". For "today", leave it blank.
   preposition: Text = "in",
   // How many ties or gaps a sentence names before it counts the rest.
   max_labels: LabelCount = 3,
