@@ -70,7 +70,8 @@ These are claims of `describe`, for every input. They hold of the fact behind ea
 - Every value in a stretch lies between its two ends, so a steady spell never varies. A stretch `is_unbroken` just if every step goes its way.
 - An overall change runs from the first recorded value to the last. If those are equal, the series varied in between.
 - There's no percentage or multiple from a zero or negative base.
-- Doubled, tripled, quadrupled and halved are exact, and a change is slight or sharp just if your thresholds make it so.
+- A change from a positive base is marked as doubled, tripled, quadrupled or halved just if that's exact.
+- A change is slight or sharp just if your thresholds make it so.
 - The positions that are called missing are exactly those that are.
 - The sentence's `positions` are exactly those of the points that its fact is about, in order and once each.
 
@@ -81,13 +82,13 @@ And these hold of the facts that are chosen:
 - If there are fewer than you asked for, they cover every step between two recorded neighbors, any missing data, and the extremes if any values differ.
 - If one is a stretch over just some of the recorded values, then any missing data is told too.
 
-It's also proved that `describe` refuses exactly the input listed above.
+It's also proved that `describe` refuses exactly the input listed above, and never loops forever.
 
-The proofs stop in three places. They say nothing of a sentence's `text`. Those about multiples and thresholds start from each number's decimal, and reading that from a float is only tested. And they cover calls that return, so they don't rule out a panic or an endless loop. Indexes and arithmetic that the compiler can't prove safe are checked at run time.
+The proofs stop in three places. They say nothing of a sentence's `text`. Those about multiples and thresholds start from each number's decimal, and reading that from a float is only tested. And they don't rule out a panic. Indexes and arithmetic that the compiler can't prove safe are checked at run time.
 
 ## What's only tested
 
-- **The words,** including "then", units, rounding, and the figures of percentages and amounts. So is that an exact multiple always gets its word. tests/reader.tests reads the finished sentences back and checks them against the data, for thousands of series, with varied thresholds, units, wording and sentence limits.
+- **The words,** including "then", units, rounding, and the figures of percentages and amounts. tests/reader.tests reads the finished sentences back and checks them against the data, for thousands of series, with varied thresholds, units, wording and sentence limits. tests/typography.tests checks their spaces and periods.
 - **Which setbacks stay inside a stretch, when there's an overall change or a constant value to tell, the rest of the ranking, and the reading order.** tests/choice.tests compares those with a plain model of "How it chooses", at every sentence limit.
 - **Which `Problem` a refusal gives.**
 - **Size.** test/large.stet describes a million points, which takes a few seconds at worst.

@@ -65,6 +65,7 @@ Problem is Shown {
 
 // Describes the points in the order that they're given.
 pub fn describe(points: [Point], options: Options = Options {}) -> Description fails Problem {
+  claim terminates
   claim succeeds == is_describable(points, options.thresholds)
   claim if succeeds { result.sentences.size <= options.max_sentences }
   claim if succeeds and options.max_sentences > 0 { not result.sentences.is_empty() }

@@ -90,7 +90,7 @@ pub fn strength_of(from: F64, to: F64, thresholds: Thresholds) -> Strength? {
 fn is_base(value: F64) -> Bool { value > 0.0 }
 
 fn multiple_of(from: Exact, to: Exact) -> Multiple? {
-  claim if result is some(word) { is_exactly(word, from, to) }
+  claim is_the_multiple(result, from, to)
 
   for multiple in Multiple.all {
     if to.times_int(multiple.denominator).equals(from.times_int(multiple.numerator)) {
@@ -160,15 +160,23 @@ spec fn is_under(limit: Exact, measure: Measure, from: Exact, to: Exact) -> Bool
   }
 }
 
+// It has a multiple just if it's exactly that many times a positive base.
 pub spec fn Change.multiple_is_exact(self) -> Bool {
   opaque
 
-  if @multiple is some(word)
-      and @from.is_finite()
+  if @from == @to or not @from > 0.0 { return @multiple is none }
+  if @from.is_finite()
       and Exact.of(@from) returns from
       and @to.is_finite()
       and Exact.of(@to) returns to {
-    is_exactly(word, from, to)
+    is_the_multiple(@multiple, from, to)
+  }
+}
+
+spec fn is_the_multiple(multiple: Multiple?, from: Exact, to: Exact) -> Bool {
+  match multiple {
+    some(word) => is_exactly(word, from, to)
+    none => every word: Multiple { not is_exactly(word, from, to) }
   }
 }
 
