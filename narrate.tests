@@ -31,6 +31,12 @@ test "a paragraph has four sentences by default, with a space between them" {
       + "It then quadrupled from 2 in Mar to 8 in Apr."
 }
 
+test "a longer paragraph has every sentence" {
+  described = describe(monthly([1.0, 3.0, 2.0, 8.0, 4.0, 6.0]), Options { max_sentences: 9 })
+  expect described.sentences.size == 7
+  expect described.sentences.all(sentence => described.text().contains(sentence.text))
+}
+
 test "a change is worded by its size" {
   expect headline([100.0, 110.0]) == "The value rose by 10% from 100 in Jan to 110 in Feb."
   expect headline([30.0, 29.0])

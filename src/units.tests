@@ -14,6 +14,7 @@ test "only one of something is singular" {
 test "rounding never makes a number look like zero, or like the one beside it" {
   whole = Unit { places: 0 }
   expect written(0.0042, whole) == "about 0.004"
+  expect written(4.2e-300, whole) == "about 0.{"0".repeat(299)}4"
   expect write_pair(Exact.of(3.012), Exact.of(3.04), whole) == ("about 3.01", "3.04")
   expect write_pair(Exact.of(3.2), Exact.of(3.2), whole) == ("about 3", "about 3")
 }
