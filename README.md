@@ -91,4 +91,4 @@ The proofs stop in three places. They say nothing of a sentence's `text`. Those 
 - **The words,** including "then", units, rounding, and the figures of percentages and amounts. tests/reader.tests reads the finished sentences back and checks them against the data, for thousands of series, with varied thresholds, units, wording and sentence limits. tests/typography.tests checks their spaces and periods.
 - **Which setbacks stay inside a stretch, when there's an overall change or a constant value to tell, the rest of the ranking, and the reading order.** tests/choice.tests compares those with a plain model of "How it chooses", at every sentence limit.
 - **Which `Problem` a refusal gives.**
-- **Size.** test/large.stet describes a million points, which takes a few seconds at worst.
+- **Size.** test/large.stet describes a million points. That takes one to three seconds for everyday values. Exact arithmetic on values such as 1e-300 is slower, and took up to 17 seconds.

@@ -1,4 +1,4 @@
-// Describes a million points in the shapes that cost the most. Quadratic work would take hours.
+// Describes a million points in some costly shapes. Quadratic work would take hours.
 import narrate { Point }
 
 const size = 1_000_000
