@@ -3,6 +3,10 @@
 ## Open questions
 - **May a series that grew 2.5 times be said to have "more than doubled"?** That's true, but SPEC.md asks for "exactly true". For now the word is kept for exactly twice, and anything else gets a percentage.
 - **May the first and last values be compared when data is missing between them?** A reader would hear that as a trend, so for now they aren't.
+- **Should rounded figures have to bear out the word beside them?** With no decimal places, 0.5 to 1.5 reads "tripled from about 1 to about 2". That's true of the data, so for now it stays. The alternative is to show more places than the user asked for.
+- **Should a whole paragraph be rounded alike?** For now each sentence is rounded alone, so 3.4 and 3.2 can both be "about 3" in different sentences, and look like a tie. Rounding them together would let one close pair lengthen every number.
+- **Should a repeated label, or a blank subject or verb, be refused?** For now they're used as given, as in "highest in Jan, at 2, and lowest in Jan, at 1" or "There is no data for ." Refusing repeats would rule out two years that are labeled just by month.
+- **Should the user be able to say how the subject starts a sentence?** For now its first letter becomes a capital, unless its first word has one. That keeps "pH" and "eBay", but leaves "non-EU sales" in lower case, and turns "µg of lead" into what looks like "Mg of lead".
 
 ## Rules that must always hold
 1. What's called highest or lowest really is, and if other points tie with it, I'm told.
