@@ -77,6 +77,24 @@ test "rounding doesn't make the highest and lowest values look alike" {
     == "The value was highest in Feb, at 3.4, and lowest in Mar, at 3.1."
 }
 
+const uptime = Options {
+  wording: Wording { subject: "uptime" },
+  unit: Unit { suffix: "%", places: 1 },
+}
+
+test "all the values in a paragraph have the same places" {
+  expect paragraph([99.96, 99.99, 97.2, 99.95], uptime)
+    == "Overall, uptime fell slightly, by less than 0.1%, from 99.96% in Jan to 99.95% in Apr. "
+      + "It fell slightly, by about 2.8%, from 99.99% in Feb to 97.20% in Mar. "
+      + "It then rose slightly, by about 2.8%, from 97.20% in Mar to 99.95% in Apr. "
+      + "It was highest in Feb, at 99.99%, and lowest in Mar, at 97.20%."
+}
+
+test "a value that isn't shown adds no places" {
+  expect headline([99.96, 99.99, 97.2, 99.95], uptime)
+    == "Uptime was highest in Feb, at about 100.0%, and lowest in Mar, at 97.2%."
+}
+
 test "a series that comes back isn't called steady" {
   expect paragraph([5.0, 9.0, 5.0])
     .starts_with("The value stood at 5 in Jan and again in Mar, but varied in between.")
