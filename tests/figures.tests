@@ -1,0 +1,109 @@
+// Reads the figures out of whole descriptions, and checks their rounding against a plain model. It
+// works in whole ten-thousandths, and shares no logic with the package.
+import narrate { Options, Point, Sentence, Unit }
+import random
+
+const all_places = 4
+
+type Weight = Decimal(4)
+
+// A value, and how one sentence wrote it.
+data Figure { value: Int, written: Int, places: Int, is_about: Bool }
+
+fn audit(values: [Int?], options: Options) {
+  points = values.map(value => Point { label: "then", value: value.map(each => F64(each) / 1e4) })
+  sentences = narrate.describe(points, options).sentences
+  figures = sentences.flat_map(figures_in)
+  for figure in figures {
+    expect (figure.written == 0) == (figure.value == 0)
+    expect figures.all(other => (other.written == figure.written) == (other.value == figure.value))
+  }
+
+  var places: Int = options.unit.places else panic("the unit has places")
+  while not are_told_apart(figures.map(figure => figure.value), places) { places += 1 }
+  for figure in figures {
+    expect figure.places == places and figure.written == rounded(figure.value, places)
+    expect figure.is_about == (figure.written != figure.value)
+  }
+}
+
+fn are_told_apart(values: [Int], places: Int) -> Bool {
+  with_zero = values + [0]
+  Set.of(with_zero.map(value => rounded(value, places))).size == Set.of(with_zero).size
+}
+
+fn rounded(value: Int, places: Int) -> Int {
+  step = 10.pow(all_places - places)
+  (value + step / 2 * value.sign()) / step * step
+}
+
+fn figures_in(sentence: Sentence) -> List<Figure> {
+  values = values_behind(sentence)
+  words = sentence.text.words().list()
+  var figures = List<Figure>()
+  for at, word in words {
+    if not word.contains("kg") { continue }
+    digits = word.cut('k').0.replace(",", "")
+    figures.push(Figure {
+      value: (values[figures.size] * 1e4).round().to_int() else panic("a weight is small"),
+      written: (Weight.read(digits) else panic("a weight is a number")).units,
+      places: (digits.cut('.').1 else "").size,
+      is_about: words[at - 1] == "about",
+    })
+  }
+
+  expect figures.size == values.size
+  figures
+}
+
+// In the order that the sentence gives them.
+fn values_behind(sentence: Sentence) -> List<F64> {
+  match sentence.fact {
+    :overall(trend) | :stretch(trend) => {
+      (from, to) = (trend.change.from, trend.change.to)
+      if from == to { [from] } else { [from, to] }
+    }
+    :extremes(both) => [both.highest.value, both.lowest.value]
+    :constant(level) => [level.value]
+    :missing(_) | :no_data(_) => []
+  }
+}
+
+// Each value is near zero or an earlier value, at any scale, so a close pair may be far apart in
+// the series.
+fn drawn_values(edit rng: random.Rng) -> List<Int?> {
+  var values = List<Int?>()
+  for _ in 0..rng.below(10) {
+    anchors = values.filter_map(value => value) + [0]
+    near = anchors[rng.below(anchors.size)] + (rng.below(199) - 99) * 10.pow(rng.below(5))
+    values.push(match rng.below(12) {
+      0 => none
+      1 => anchors[rng.below(anchors.size)]
+      else => near
+    })
+  }
+
+  values
+}
+
+test "a description has the fewest places that mislead nobody" (seed: u64) {
+  var rng = random.new(seed)
+  for _ in 0..20 {
+    options = Options {
+      max_sentences: 1 + rng.below(10),
+      unit: Unit { suffix: "kg", places: u8(rng.below(3)) },
+      change_unit: if rng.below(4) == 0 { Unit { places: u8(rng.below(3)) } } else { none },
+    }
+
+    audit(drawn_values(edit rng), options)
+  }
+}
+
+// 1.49 and 1.51 differ with no places, but not with one. So do 1.449 and 1.451 with one, and two.
+test "a place that parts one pair may join another" {
+  choices: List<Int?> = [14_900, 15_100, 14_490, 14_510, 30_000, 31_000]
+  for code in 0..choices.size.pow(4) {
+    values = List.filled_by(4, at => choices[code / choices.size.pow(at) % choices.size])
+    audit(values, Options { max_sentences: 9, unit: Unit { suffix: "kg", places: 0 } })
+  }
+}
