@@ -4,7 +4,6 @@
 - **May a series that grew 2.5 times be said to have "more than doubled"?** That's true, but SPEC.md asks for "exactly true". For now the word is kept for exactly twice, and anything else gets a percentage.
 - **May the first and last values be compared when data is missing between them?** A reader would hear that as a trend, so for now they aren't.
 - **Should rounded figures have to bear out the word beside them?** With no decimal places, 0.5 to 1.5 reads "tripled from about 1 to about 2". That's true of the data, so for now it stays. The alternative is to show more places than the user asked for.
-- **Should a whole paragraph be rounded alike?** For now each sentence is rounded alone, so 3.4 and 3.2 can both be "about 3" in different sentences, and look like a tie. Rounding them together would let one close pair lengthen every number.
 - **Should a repeated label, or a blank subject or verb, be refused?** For now they're used as given, as in "highest in Jan, at 2, and lowest in Jan, at 1" or "There is no data for ." Refusing repeats would rule out two years that are labeled just by month.
 - **Should the user be able to say how the subject starts a sentence?** For now its first letter becomes a capital, unless its first word has one. That keeps "pH" and "eBay", but leaves "non-EU sales" in lower case, and turns "µg of lead" into what looks like "Mg of lead".
 
@@ -16,12 +15,13 @@
 5. What's said to rise really rose, and it's only slight or sharp by my own thresholds.
 6. Each sentence comes with the positions that support it.
 7. I never get more sentences than I asked for, and no fact gives way to a lesser one.
+8. Within a description, two values have the same figure just if they're equal.
 
 ## Other rules
 - A setback or a pause stays inside a rise or a fall if it's slight, doesn't go back past the stretch's start, and the series then goes on beyond where it was. It also has to be brief: no more points than half of the stretch so far, or a twentieth of the series, whichever is more.
 - With thresholds in percent, a change from zero or below is neither slight nor sharp. Unless there's a `change_unit`, its sentence gives just the two values.
 - A percentage has at most one decimal place. One that would round to 0 is "less than 0.1%", and one that would round up to 100 is "more than 99.9%".
-- A number gets more places than its unit asks for if it would otherwise look like zero, or like the other value in its sentence. That other value then gets as many.
+- An amount of a `change_unit` gets more places than that unit asks for only if it would otherwise look like zero.
 - If all the recorded values are equal, none is called highest or lowest.
 - "Then" only joins two stretches that touch.
 - A series with no values gets one sentence that says so. If it has no points either, that sentence has no positions.

@@ -45,7 +45,7 @@ Give the points in order, with `value: none` for each one that's missing. Labels
 | `max_sentences` | 4 | The most sentences to write. There are fewer if there's less to say. |
 | `wording` | "the value" | `subject`, `is_plural`, the verbs `rose`, `fell` and `held_steady`, the adverbs `slightly` and `sharply`, the `preposition` before a label, and `max_labels`, how many ties or gaps are named (3) before the rest are counted. A blank adverb or preposition is left out. |
 | `thresholds` | 5% and 20% | `slight_below` and `sharp_from`. With `measure: :amount` they're in the series' units, which you'll want if it reaches zero or goes below it. |
-| `unit` | bare numbers | `prefix`, `suffix`, `singular_suffix`, and the decimal `places` to round to. Set `places` for computed values, which otherwise show all their digits. |
+| `unit` | bare numbers | `prefix`, `suffix`, `singular_suffix`, and the fewest decimal `places` to round to. Set `places` for computed values, which otherwise show all their digits. |
 | `change_unit` | none | Tells changes as amounts of this unit, such as degrees or percentage points, in place of percentages and multiples. |
 
 ## How it chooses
@@ -59,7 +59,16 @@ The series is divided into stretches that rise, fall or hold exactly steady. A g
 
 The best are then told in reading order: the overall change, the stretches, the extremes and the gaps.
 
-A value means the decimal that it prints as, and arithmetic on it is exact, so 0.1 to 0.3 has tripled and 100 to 199.999 hasn't doubled. A rounded number says "about".
+A value means the decimal that it prints as, and arithmetic on it is exact, so 0.1 to 0.3 has tripled and 100 to 199.999 hasn't doubled.
+
+## Rounding
+
+A rounded number says "about". If the unit has `places`, every value that a description shows has the same number of them. That's the fewest, from the unit's own upward, at which:
+
+- Different values get different figures.
+- Nothing but zero reads as zero.
+
+Only the values in the chosen sentences count, and one close pair lengthens them all.
 
 ## What's proved
 
@@ -88,7 +97,7 @@ The proofs stop in three places. They say nothing of a sentence's `text`. Those 
 
 ## What's only tested
 
-- **The words,** including "then", units, rounding, and the figures of percentages and amounts. tests/reader.tests reads the finished sentences back and checks them against the data, for thousands of series, with varied thresholds, units, wording and sentence limits. tests/typography.tests checks their spaces and periods.
+- **The words,** including "then", units, rounding, and the figures of percentages and amounts. tests/reader.tests reads the finished sentences back and checks them against the data, for thousands of series, with varied thresholds, units, wording and sentence limits. tests/figures.tests checks the rounding of whole descriptions against a plain model. tests/typography.tests checks spaces and periods.
 - **Which setbacks stay inside a stretch, when there's an overall change or a constant value to tell, the rest of the ranking, and the reading order.** tests/choice.tests compares those with a plain model of "How it chooses", at every sentence limit.
 - **Which `Problem` a refusal gives.**
 - **Size.** test/large.stet describes a million points. That takes one to three seconds for everyday values. Exact arithmetic on values such as 1e-300 is slower, and took up to 17 seconds.

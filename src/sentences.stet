@@ -7,7 +7,28 @@ import ./series { Extremes, Level, Point }
 import ./units { Unit }
 import ./wording { Wording, as_sentence, list_points, list_runs }
 
-pub data Writer { points: [Point], wording: Wording, unit: Unit, change_unit: Unit? }
+pub data Writer {
+  points: [Point],
+  wording: Wording,
+  unit: Unit,
+  change_unit: Unit?,
+  // What every value in the paragraph is rounded to, which may be more than the unit asks for.
+  places: Size?,
+}
+
+// The places for a paragraph that tells these facts.
+pub fn places_for(told: [Fact], unit: Unit) -> Size? {
+  units.places_for(told.flat_map(values_shown), unit)
+}
+
+fn values_shown(fact: Fact) -> List<F64> {
+  match fact {
+    :overall(trend) | :stretch(trend) => [trend.change.from, trend.change.to]
+    :extremes(extremes) => [extremes.highest.value, extremes.lowest.value]
+    :constant(level) => [level.value]
+    :missing(_) | :no_data(_) => []
+  }
+}
 
 // `earlier` has the facts that the paragraph has told so far.
 pub fn Writer.sentence(self, fact: Fact, earlier: [Fact]) -> Text {
@@ -47,7 +68,7 @@ fn Writer.stretch(self, subject: Str, trend: Trend) -> Text {
 }
 
 fn Writer.movement(self, trend: Trend) -> Text {
-  (from, to) = @value_pair(trend.change.from, trend.change.to)
+  (from, to) = (@value(trend.change.from), @value(trend.change.to))
   span = "from {from} {@when(trend.stretch.start)} to {to} {@when(trend.stretch.end)}"
   "{@verb_phrase(trend.change)} {span}"
 }
@@ -71,7 +92,10 @@ fn Writer.verb_phrase(self, change: Change) -> Text {
 // With no percentage, the series' own unit isn't used in its place. If that's "%", then "rose by 5%
 // from 0%" would read as a percentage of zero.
 fn Writer.size_of(self, change: Change) -> Text? {
-  if @change_unit is some(unit) { return units.write(amount_of(change.from, change.to), unit) }
+  if @change_unit is some(unit) {
+    return units.write_amount(amount_of(change.from, change.to), unit)
+  }
+
   percent_text(try change.percent)
 }
 
@@ -88,15 +112,13 @@ fn Writer.extremes(self, subject: Str, extremes: Extremes) -> Text {
   // A missing value could have been higher or lower.
   scope = if @points.any(point => point.value is none) { "among the recorded values, " } else { "" }
   was = if @wording.is_plural { "were" } else { "was" }
-  (high, low) = @value_pair(extremes.highest.value, extremes.lowest.value)
-  highest = @extreme(extremes.highest.positions, high)
-  lowest = @extreme(extremes.lowest.positions, low)
+  (highest, lowest) = (@extreme(extremes.highest), @extreme(extremes.lowest))
   "{scope}{subject} {was} highest {highest}, and lowest {lowest}"
 }
 
-fn Writer.extreme(self, positions: [Size], value: Str) -> Text {
-  at = if positions.size > 1 { "tied at" } else { "at" }
-  "{@when_each(positions)}, {at} {value}"
+fn Writer.extreme(self, level: Level) -> Text {
+  at = if level.positions.size > 1 { "tied at" } else { "at" }
+  "{@when_each(level.positions)}, {at} {@value(level.value)}"
 }
 
 fn Writer.constant(self, subject: Str, level: Level) -> Text {
@@ -104,11 +126,7 @@ fn Writer.constant(self, subject: Str, level: Level) -> Text {
   "{subject} stood at {@value(level.value)} {@when_each(level.positions)}, the only recorded {noun}"
 }
 
-fn Writer.value(self, value: F64) -> Text { units.write(Exact.of(value), @unit) }
-
-fn Writer.value_pair(self, first: F64, second: F64) -> (Text, Text) {
-  units.write_pair(Exact.of(first), Exact.of(second), @unit)
-}
+fn Writer.value(self, value: F64) -> Text { units.write(Exact.of(value), @places, @unit) }
 
 fn Writer.when(self, position: Size) -> Text { @when_each([position]) }
 

@@ -8,41 +8,59 @@ pub data Unit {
   suffix: Text = "",
   // Replaces the suffix after the number 1, as in " visit".
   singular_suffix: Text? = none,
-  // The decimal places to round to. With none, a number has all of its digits.
+  // The fewest decimal places to round to. With none, a number has all of its digits.
   places: u8? = none,
 }
 
-// A number that had to be rounded begins with "about".
-pub fn write(number: Exact, unit: Unit) -> Text {
-  write_to(number, places_for(number, number, unit), unit)
+// Two numbers whose figures a reader will compare.
+data Pair { smaller: Exact, larger: Exact }
+
+// Writes the size of a change, with enough places that it doesn't look like zero.
+pub fn write_amount(amount: Exact, unit: Unit) -> Text {
+  pairs = [Pair { smaller: Exact.whole(0), larger: amount }]
+  write(amount, unit.places.map(fewest => fewest_clear_places(pairs, fewest)), unit)
 }
 
-// Writes two numbers for one sentence, with enough places to tell them apart.
-pub fn write_pair(first: Exact, second: Exact, unit: Unit) -> (Text, Text) {
-  places = places_for(first, second, unit)
-  (write_to(first, places, unit), write_to(second, places, unit))
+// The fewest places, from the unit's own upward, that tell the values from each other and from
+// zero.
+pub fn places_for(values: [F64], unit: Unit) -> Size? {
+  fewest = try unit.places
+  fewest_clear_places(neighbors(values + [0.0]), fewest)
 }
 
-// Adds to the unit's places where a sentence would otherwise rise "from 3 to 3" or double "from 0".
-fn places_for(first: Exact, second: Exact, unit: Unit) -> Size? {
-  fewest: Size = try unit.places
-  all: Size = max(fewest, max(first.places, second.places))
-  zero = Exact.whole(0)
-  for places in fewest..all {
-    is_clear = not (blurs(first, second, places)
-      or blurs(first, zero, places)
-      or blurs(second, zero, places))
-    if is_clear { return places }
+// Rounding keeps numbers in order, so they all look different if each does from the next.
+fn neighbors(take values: List<F64>) -> List<Pair> {
+  values.sort_by(value => value)
+  values.dedup()
+  numbers = values.map(value => Exact.of(value))
+  List.filled_by(numbers.size - 1, at => Pair { smaller: numbers[at], larger: numbers[at + 1] })
+}
+
+// Another place can blur a pair that was clear, as it does 1.49 and 1.51, so the pairs are checked
+// again until none needs more. Each goes as far as it needs at once, which keeps the passes few.
+fn fewest_clear_places(pairs: [Pair], fewest: Size) -> Size {
+  var all = fewest  // With this many, nothing is rounded.
+  for pair in pairs { all = max(all, max(pair.smaller.places, pair.larger.places)) }
+
+  var places = fewest
+  loop {
+    decreases all - places
+
+    tried = places
+    for pair in pairs {
+      while places < all and not pair.is_clear_at(places) { places += 1 }
+    }
+
+    if places == tried { return places }
   }
-
-  all
 }
 
-fn blurs(a: Exact, b: Exact, places: Size) -> Bool {
-  not a.equals(b) and a.rounded(places).equals(b.rounded(places))
+fn Pair.is_clear_at(self, places: Size) -> Bool {
+  not @smaller.rounded(places).equals(@larger.rounded(places))
 }
 
-fn write_to(number: Exact, places: Size?, unit: Unit) -> Text {
+// A number that had to be rounded begins with "about".
+pub fn write(number: Exact, places: Size?, unit: Unit) -> Text {
   shown = number.rounded(places else number.places)
   figure = if places is none {
     shown.unsigned_text().without_trailing_zeros()

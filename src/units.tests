@@ -1,4 +1,9 @@
-fn written(value: F64, unit: Unit) -> Text { write(Exact.of(value), unit) }
+fn written(value: F64, unit: Unit) -> Text { written_pair(value, value, unit).0 }
+
+fn written_pair(first: F64, second: F64, unit: Unit) -> (Text, Text) {
+  places = places_for([first, second], unit)
+  (write(Exact.of(first), places, unit), write(Exact.of(second), places, unit))
+}
 
 expect written(-1234.5, Unit { prefix: "$", places: 2 }) == "-$1,234.50"
 expect written(-0.0, Unit { suffix: "°C" }) == "0°C"
@@ -15,12 +20,17 @@ test "rounding never makes a number look like zero, or like the one beside it" {
   whole = Unit { places: 0 }
   expect written(0.0042, whole) == "about 0.004"
   expect written(4.2e-300, whole) == "about 0.{"0".repeat(299)}4"
-  expect write_pair(Exact.of(3.012), Exact.of(3.04), whole) == ("about 3.01", "3.04")
-  expect write_pair(Exact.of(3.2), Exact.of(3.2), whole) == ("about 3", "about 3")
+  expect written_pair(3.012, 3.04, whole) == ("about 3.01", "3.04")
+  expect written_pair(3.2, 3.2, whole) == ("about 3", "about 3")
+}
+
+test "an amount gets more places only if it would look like zero" {
+  expect write_amount(Exact.of(0.0042), Unit { places: 0 }) == "about 0.004"
+  expect write_amount(Exact.of(1.0042), Unit { places: 0 }) == "about 1"
 }
 
 test "two values are written alike only if they're equal" (a: F64, b: F64, places: u8?) {
   if not (a.is_finite() and b.is_finite()) { return }
-  (first, second) = write_pair(Exact.of(a), Exact.of(b), Unit { places })
+  (first, second) = written_pair(a, b, Unit { places })
   expect (first.trim_prefix("about ") == second.trim_prefix("about ")) == (a == b)
 }

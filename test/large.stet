@@ -1,7 +1,9 @@
-// Describes a million points in some costly shapes. Quadratic work would take hours.
-import narrate { Point }
+// Describes a million points in some costly shapes, and writes some very long descriptions.
+// Quadratic work would take hours.
+import narrate { Options, Point, Unit }
 
 const size = 1_000_000
+const many_sentences = 100_000
 
 fn check(name: Str, expected: Str, value_at: fn(Int) -> F64?) {
   points = List.filled_by(size, at => Point { label: "#{at}", value: value_at(at) })
@@ -9,6 +11,24 @@ fn check(name: Str, expected: Str, value_at: fn(Int) -> F64?) {
   text = narrate.describe(points).text()
   Console.print("{name} took {Clock.monotonic() - started}: {text}")
   if not text.contains(expected) { panic("the description above lacks what was expected") }
+}
+
+// Tells each step of a zigzag whose values all differ. Its first trough is 1, and `trough_at` gives
+// the others.
+fn check_long(name: Str, places: Size, trough_at: fn(Int) -> F64) {
+  points = List.filled_by(many_sentences - 1, at => Point {
+    label: "#{at}",
+    value: if at == 0 { 1.0 } else if at % 2 == 0 { trough_at(at / 2) } else { F64(size + at) },
+  })
+
+  options = Options { max_sentences: many_sentences, unit: Unit { places: 0 } }
+  started = Clock.monotonic()
+  sentences = narrate.describe(points, options).sentences
+  Console.print("{name} took {Clock.monotonic() - started}: {sentences.size} sentences")
+  if sentences.size != many_sentences { panic("some sentences are missing") }
+  if not sentences[0].text.contains(" from 1.{"0".repeat(places)} in #0 ") {
+    panic("the values have the wrong number of places")
+  }
 }
 
 fn main() {
@@ -24,4 +44,9 @@ fn main() {
     "missing for #1, #3, #5 and 499,997 other points",
     at => if at % 2 == 0 { F64(at) } else { none },
   )
+
+  check_long("many close values", places: 3, trough_at: index => 1.0 + F64(index) / 1000.0)
+  check_long("a pair for every number of places", places: 300, trough_at: index => {
+    if index <= 300 { -(0.1.powi(index)) } else { -F64(index) }
+  })
 }

@@ -5,13 +5,18 @@ import narrate { Options, Point, Sentence, Thresholds, Unit, Wording }
 import random
 
 // A point's label is its position, as in "#3".
-data Reader { tenths: [Int?], options: Options }
+data Reader {
+  tenths: [Int?],
+  options: Options,
+  // Whether whole numbers would mislead, anywhere in the paragraph that's being read.
+  needs_tenths: Bool,
+}
 
 // Reads the paragraph that the options ask for, and then one that has room for everything.
 fn audit(tenths: [Int?], options: Options = Options {}) {
-  _ = Reader { tenths, options }.audited_sentences()
+  _ = audited_sentences(tenths, options)
   roomy = Options { ..options, max_sentences: tenths.size + 3 }
-  sentences = Reader { tenths, options: roomy }.audited_sentences()
+  sentences = audited_sentences(tenths, roomy)
 
   // With room for everything, every step and every gap is told, and so are the extremes.
   for at in 0..tenths.size {
@@ -29,16 +34,17 @@ fn is_stretch(sentence: Sentence) -> Bool {
   sentence.text.contains(" from ") and not sentence.text.starts_with("Overall")
 }
 
-fn Reader.audited_sentences(self) -> List<Sentence> {
-  points = List.filled_by(@tenths.size, at => Point {
+fn audited_sentences(tenths: [Int?], options: Options) -> List<Sentence> {
+  points = List.filled_by(tenths.size, at => Point {
     label: "#{at}",
-    value: @tenths[at].map(value => F64(value) / 10.0),
+    value: tenths[at].map(value => F64(value) / 10.0),
   })
 
-  sentences = narrate.describe(points, @options).sentences
+  sentences = narrate.describe(points, options).sentences
+  reader = Reader { tenths, options, needs_tenths: would_wholes_mislead(sentences, tenths) }
   for index, sentence in sentences {
-    @audit_sentence(sentence)
-    @audit_subject(sentence.text, is_first: index == 0)
+    reader.audit_sentence(sentence)
+    reader.audit_subject(sentence.text, is_first: index == 0)
     touches = sentences.get(index - 1) is some(previous)
       and is_stretch(previous)
       and is_stretch(sentence)
@@ -47,6 +53,16 @@ fn Reader.audited_sentences(self) -> List<Sentence> {
   }
 
   sentences
+}
+
+// A sentence shows the value of each recorded point that it names.
+fn would_wholes_mislead(sentences: [Sentence], tenths: [Int?]) -> Bool {
+  var shown: List<Int> = [0]
+  for sentence in sentences {
+    shown += labels_in(sentence.text).filter_map(at => tenths[at])
+  }
+
+  Set.of(shown.map(nearest_whole)).size < Set.of(shown).size
 }
 
 // A pronoun can't come before the subject that it stands for.
@@ -92,7 +108,7 @@ fn Reader.audit_constant(self, text: Str, cited: [Int]) {
   expect cited == @positions_of(value => value is not none)
   expect text.ends_with("values.") == (cited.size > 1)
   for value in @tenths.filter_map(each => each) {
-    expect text.contains(" stood at {quantity(value, @options.unit)} {@when(cited)}, ")
+    expect text.contains(" stood at {@value(value)} {@when(cited)}, ")
   }
 }
 
@@ -102,14 +118,14 @@ fn Reader.audit_extremes(self, text: Str, cited: [Int]) {
   was = if @options.wording.is_plural { "were" } else { "was" }
   expect text.starts_with("Among the recorded values") == (recorded.size < @tenths.size)
   expect cited == @positions_of(value => value == high or value == low)
-  (highest, lowest) = (@extreme(high, beside: low), @extreme(low, beside: high))
+  (highest, lowest) = (@extreme(high), @extreme(low))
   expect text.ends_with(" {was} highest {highest}, and lowest {lowest}.")
 }
 
-fn Reader.extreme(self, level: Int, beside: Int) -> Text {
+fn Reader.extreme(self, level: Int) -> Text {
   holders = @positions_of(value => value == level)
   tied = if holders.size > 1 { "tied " } else { "" }
-  "{@when(holders)}, {tied}at {quantity(level, @options.unit, beside)}"
+  "{@when(holders)}, {tied}at {@value(level)}"
 }
 
 fn Reader.audit_trend(self, text: Str, cited: [Int]) {
@@ -119,8 +135,8 @@ fn Reader.audit_trend(self, text: Str, cited: [Int]) {
   expect values.size == cited.size
   from = values[0]
   to = values[end - start]
-  first = quantity(from, @options.unit, beside: to)
-  last = quantity(to, @options.unit, beside: from)
+  first = @value(from)
+  last = @value(to)
   if from == to {
     expect text.ends_with(
       if values.all(value => value == from) {
@@ -158,7 +174,8 @@ fn Reader.audit_change(self, clause: Str, from: Int, to: Int) {
   if has_ratio {
     audit_percent(clause, from, amount)
   } else if @options.change_unit is some(unit) {
-    expect clause.trim_suffix(",").ends_with(" by {quantity(amount, unit)}")
+    size = quantity(amount, unit, needs_tenths: nearest_whole(amount) == 0)
+    expect clause.trim_suffix(",").ends_with(" by {size}")
   } else {
     expect not clause.contains(" by ")
   }
@@ -191,14 +208,13 @@ fn audit_percent(text: Str, base: Int, amount: Int) {
   }
 }
 
-// How a number of tenths should read. Only a unit with no places has to round it, and that mustn't
-// make it, the number beside it and zero look alike.
-fn quantity(tenths: Int, unit: Unit, beside: Int = 0) -> Text {
-  apart: List<Int> = [tenths, beside, 0]
-  would_blur = Set.of(apart.map(nearest_whole)).size < Set.of(apart).size
+fn Reader.value(self, tenths: Int) -> Text { quantity(tenths, @options.unit, @needs_tenths) }
+
+// How a number of tenths should read. Only a unit with zero places has to round it.
+fn quantity(tenths: Int, unit: Unit, needs_tenths: Bool) -> Text {
   places: Int = match unit.places {
     none => if tenths % 10 == 0 { 0 } else { 1 }
-    some(0) if would_blur => 1
+    some(0) if needs_tenths => 1
     some(asked) => asked
   }
 
