@@ -95,6 +95,22 @@ test "a value that isn't shown adds no places" {
     == "Uptime was highest in Feb, at about 100.0%, and lowest in Mar, at 97.2%."
 }
 
+test "the figures beside a multiple bear it out" {
+  expect paragraph([1.4, 2.8], Options { unit: Unit { places: 0 } })
+    == "The value doubled from 1.4 in Jan to 2.8 in Feb. "
+      + "It was highest in Feb, at 2.8, and lowest in Jan, at 1.4."
+  expect headline([0.6666, 0.3333], Options { unit: Unit { places: 1 } })
+    == "The value halved from about 0.67 in Jan to about 0.33 in Feb."
+}
+
+test "a multiple adds no places if its figures are near enough, or it isn't named" {
+  whole = Options { unit: Unit { places: 0 } }
+  expect headline([66.66, 33.33], whole)
+    == "The value halved from about 67 in Jan to about 33 in Feb."
+  expect headline([1.4, 2.8], Options { ..whole, change_unit: Unit {} })
+    == "The value rose sharply, by 1.4, from about 1 in Jan to about 3 in Feb."
+}
+
 test "a series that comes back isn't called steady" {
   expect paragraph([5.0, 9.0, 5.0])
     .starts_with("The value stood at 5 in Jan and again in Mar, but varied in between.")
