@@ -10,6 +10,9 @@ type Weight = Decimal(4)
 // A value, and how one sentence wrote it.
 data Figure { value: Int, written: Int, places: Int, is_about: Bool }
 
+// What a sentence says with a word such as "doubled".
+data Ratio { larger: Figure, smaller: Figure, times: Int }
+
 fn audit(values: [Int?], options: Options) {
   points = values.map(value => Point { label: "then", value: value.map(each => F64(each) / 1e4) })
   sentences = narrate.describe(points, options).sentences
@@ -19,22 +22,46 @@ fn audit(values: [Int?], options: Options) {
     expect figures.all(other => (other.written == figure.written) == (other.value == figure.value))
   }
 
+  ratios = sentences.filter_map(ratio_in)
+  for ratio in ratios {
+    expect divides_to(ratio.times, ratio.larger.written, ratio.smaller.written)
+  }
+
   var places: Int = options.unit.places else panic("the unit has places")
-  while not are_told_apart(figures.map(figure => figure.value), places) { places += 1 }
+  while not are_enough(places, figures, ratios) { places += 1 }
   for figure in figures {
     expect figure.places == places and figure.written == rounded(figure.value, places)
     expect figure.is_about == (figure.written != figure.value)
   }
 }
 
-fn are_told_apart(values: [Int], places: Int) -> Bool {
-  with_zero = values + [0]
-  Set.of(with_zero.map(value => rounded(value, places))).size == Set.of(with_zero).size
+fn are_enough(places: Int, figures: [Figure], ratios: [Ratio]) -> Bool {
+  values = figures.map(figure => figure.value) + [0]
+  are_apart = Set.of(values.map(value => rounded(value, places))).size == Set.of(values).size
+  are_apart and ratios.all(ratio => {
+    (larger, smaller) = (rounded(ratio.larger.value, places), rounded(ratio.smaller.value, places))
+    divides_to(ratio.times, larger, smaller)
+  })
+}
+
+// A quotient rounds to 2.0 if it's at least 1.95, and under 2.05.
+fn divides_to(times: Int, larger: Int, smaller: Int) -> Bool {
+  (times * 100 - 5) * smaller <= larger * 100 < (times * 100 + 5) * smaller
 }
 
 fn rounded(value: Int, places: Int) -> Int {
   step = 10.pow(all_places - places)
   (value + step / 2 * value.sign()) / step * step
+}
+
+fn ratio_in(sentence: Sentence) -> Ratio? {
+  [from, to] = figures_in(sentence) else return none
+  if sentence.text.contains("halved") { return Ratio { larger: from, smaller: to, times: 2 } }
+  for (word, times) in [("doubled", 2), ("tripled", 3), ("quadrupled", 4)] {
+    if sentence.text.contains(word) { return Ratio { larger: to, smaller: from, times } }
+  }
+
+  none
 }
 
 fn figures_in(sentence: Sentence) -> List<Figure> {
@@ -70,7 +97,7 @@ fn values_behind(sentence: Sentence) -> List<F64> {
 }
 
 // Each value is near zero or an earlier value, at any scale, so a close pair may be far apart in
-// the series.
+// the series. Or else it's a multiple of the one before.
 fn drawn_values(edit rng: random.Rng) -> List<Int?> {
   var values = List<Int?>()
   for _ in 0..rng.below(10) {
@@ -79,6 +106,8 @@ fn drawn_values(edit rng: random.Rng) -> List<Int?> {
     values.push(match rng.below(12) {
       0 => none
       1 => anchors[rng.below(anchors.size)]
+      2..=4 if values.last() is some(some(previous)) => previous * (2 + rng.below(3))
+      5 | 6 if values.last() is some(some(previous)) => previous / 2
       else => near
     })
   }
@@ -105,5 +134,16 @@ test "a place that parts one pair may join another" {
   for code in 0..choices.size.pow(4) {
     values = List.filled_by(4, at => choices[code / choices.size.pow(at) % choices.size])
     audit(values, Options { max_sentences: 9, unit: Unit { suffix: "kg", places: 0 } })
+  }
+}
+
+// These include quotients of just 1.95 and 2.05, from 19.6 and 20.4.
+test "every small multiple is borne out, as a stretch and as an overall change" {
+  options = Options { max_sentences: each(1, 9), unit: Unit { suffix: "kg", places: 0 } }
+  for from in 200..300_000 by 200 {
+    for to in [from / 2, from * 2, from * 3, from * 4] {
+      audit([from, to], options)
+      audit([from, to, from, to], options)
+    }
   }
 }
