@@ -3,7 +3,6 @@
 ## Open questions
 - **May a series that grew 2.5 times be said to have "more than doubled"?** That's true, but SPEC.md asks for "exactly true". For now the word is kept for exactly twice, and anything else gets a percentage.
 - **May the first and last values be compared when data is missing between them?** A reader would hear that as a trend, so for now they aren't.
-- **Should rounded figures have to bear out the word beside them?** With no decimal places, 0.5 to 1.5 reads "tripled from about 1 to about 2". That's true of the data, so for now it stays. The alternative is to show more places than the user asked for.
 - **Should a repeated label, or a blank subject or verb, be refused?** For now they're used as given, as in "highest in Jan, at 2, and lowest in Jan, at 1" or "There is no data for ." Refusing repeats would rule out two years that are labeled just by month.
 - **Should the user be able to say how the subject starts a sentence?** For now its first letter becomes a capital, unless its first word has one. That keeps "pH" and "eBay", but leaves "non-EU sales" in lower case, and turns "µg of lead" into what looks like "Mg of lead".
 
@@ -16,6 +15,7 @@
 6. Each sentence comes with the positions that support it.
 7. I never get more sentences than I asked for, and no fact gives way to a lesser one.
 8. Within a description, two values have the same figure just if they're equal.
+9. The figures beside a word like "doubled" bear it out.
 
 ## Other rules
 - A setback or a pause stays inside a rise or a fall if it's slight, doesn't go back past the stretch's start, and the series then goes on beyond where it was. It also has to be brief: no more points than half of the stretch so far, or a twentieth of the series, whichever is more.

@@ -67,8 +67,11 @@ A rounded number says "about". If the unit has `places`, every value that a desc
 
 - Different values get different figures.
 - Nothing but zero reads as zero.
+- The figures beside "doubled", "tripled", "quadrupled" or "halved" bear it out. The larger divided by the smaller, rounded to one place, is 2.0, 3.0, 4.0 or 2.0.
 
 Only the values in the chosen sentences count, and one close pair lengthens them all.
+
+Percentages, and amounts of a `change_unit`, come from the unrounded values, so the figures beside them needn't bear them out.
 
 ## What's proved
 

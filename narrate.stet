@@ -98,7 +98,7 @@ pub fn describe(points: [Point], options: Options = Options {}) -> Description f
     wording: options.wording,
     unit: options.unit,
     change_unit: options.change_unit,
-    places: sentences.places_for(chosen, options.unit),
+    places: sentences.places_for(chosen, options.unit, options.change_unit),
   }
 
   var told = List<Sentence>()

@@ -1,6 +1,6 @@
 // Puts each fact into English. Nothing here decides what's true.
 
-import ./change { Change, Percent, amount_of }
+import ./change { Change, Multiple, Percent, amount_of }
 import ./exact { Exact }
 import ./facts { Fact, Trend }
 import ./series { Extremes, Level, Point }
@@ -17,8 +17,20 @@ pub data Writer {
 }
 
 // The places for a paragraph that tells these facts.
-pub fn places_for(told: [Fact], unit: Unit) -> Size? {
-  units.places_for(told.flat_map(values_shown), unit)
+pub fn places_for(told: [Fact], unit: Unit, change_unit: Unit?) -> Size? {
+  var multiples = List<(F64, F64)>()
+  for fact in told {
+    if fact is :overall(trend) | :stretch(trend)
+        and multiple_told(trend.change, change_unit) is not none {
+      multiples.push((trend.change.from, trend.change.to))
+    }
+  }
+
+  units.places_for(told.flat_map(values_shown), multiples, unit)
+}
+
+fn multiple_told(change: Change, change_unit: Unit?) -> Multiple? {
+  if change_unit is none { change.multiple } else { none }
 }
 
 fn values_shown(fact: Fact) -> List<F64> {
@@ -75,7 +87,7 @@ fn Writer.movement(self, trend: Trend) -> Text {
 
 // As in "doubled", "rose by 10%" or "fell sharply, by 30%,".
 fn Writer.verb_phrase(self, change: Change) -> Text {
-  if @change_unit is none and change.multiple is some(multiple) { return multiple.name }
+  if multiple_told(change, @change_unit) is some(multiple) { return multiple.name }
   verb = if change.direction == :rise { @wording.rose } else { @wording.fell }
   adverb: Text = match change.strength {
     some(:slight) => @wording.slightly

@@ -12,8 +12,9 @@ pub data Unit {
   places: u8? = none,
 }
 
-// Two numbers whose figures a reader will compare.
-data Pair { smaller: Exact, larger: Exact }
+// Two numbers whose figures a reader will compare. Beside a word such as "doubled", it isn't enough
+// that they differ.
+data Pair { smaller: Exact, larger: Exact, must_keep_ratio: Bool = false }
 
 // Writes the size of a change, with enough places that it doesn't look like zero.
 pub fn write_amount(amount: Exact, unit: Unit) -> Text {
@@ -22,10 +23,16 @@ pub fn write_amount(amount: Exact, unit: Unit) -> Text {
 }
 
 // The fewest places, from the unit's own upward, that tell the values from each other and from
-// zero.
-pub fn places_for(values: [F64], unit: Unit) -> Size? {
+// zero, and keep the ratio between the two ends of each multiple. Those ends are positive.
+pub fn places_for(values: [F64], multiples: [(F64, F64)], unit: Unit) -> Size? {
   fewest = try unit.places
-  fewest_clear_places(neighbors(values + [0.0]), fewest)
+  var pairs = neighbors(values + [0.0])
+  for (from, to) in multiples {
+    (smaller, larger) = (Exact.of(min(from, to)), Exact.of(max(from, to)))
+    pairs.push(Pair { smaller, larger, must_keep_ratio: true })
+  }
+
+  fewest_clear_places(pairs, fewest)
 }
 
 // Rounding keeps numbers in order, so they all look different if each does from the next.
@@ -56,7 +63,10 @@ fn fewest_clear_places(pairs: [Pair], fewest: Size) -> Size {
 }
 
 fn Pair.is_clear_at(self, places: Size) -> Bool {
-  not @smaller.rounded(places).equals(@larger.rounded(places))
+  (low, high) = (@smaller.rounded(places), @larger.rounded(places))
+  if not @must_keep_ratio { return not low.equals(high) }
+  true_ratio = @larger.divided_by(@smaller, places: 1)
+  not low.is_zero() and high.divided_by(low, places: 1).equals(true_ratio)
 }
 
 // A number that had to be rounded begins with "about".

@@ -1,7 +1,7 @@
 fn written(value: F64, unit: Unit) -> Text { written_pair(value, value, unit).0 }
 
 fn written_pair(first: F64, second: F64, unit: Unit) -> (Text, Text) {
-  places = places_for([first, second], unit)
+  places = places_for([first, second], [], unit)
   (write(Exact.of(first), places, unit), write(Exact.of(second), places, unit))
 }
 
@@ -22,6 +22,11 @@ test "rounding never makes a number look like zero, or like the one beside it" {
   expect written(4.2e-300, whole) == "about 0.{"0".repeat(299)}4"
   expect written_pair(3.012, 3.04, whole) == ("about 3.01", "3.04")
   expect written_pair(3.2, 3.2, whole) == ("about 3", "about 3")
+}
+
+test "the smallest floats get the places that their ratio needs" {
+  expect places_for([1.4e-300, 2.8e-300], [(1.4e-300, 2.8e-300)], Unit { places: 0 }) == 301
+  expect places_for([1e-323, 5e-324], [(1e-323, 5e-324)], Unit { places: 0 }) == 324
 }
 
 test "an amount gets more places only if it would look like zero" {

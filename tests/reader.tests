@@ -59,10 +59,19 @@ fn audited_sentences(tenths: [Int?], options: Options) -> List<Sentence> {
 fn would_wholes_mislead(sentences: [Sentence], tenths: [Int?]) -> Bool {
   var shown: List<Int> = [0]
   for sentence in sentences {
-    shown += labels_in(sentence.text).filter_map(at => tenths[at])
+    values = labels_in(sentence.text).filter_map(at => tenths[at])
+    if belie_a_multiple(values.map(nearest_whole), sentence.text) { return true }
+    shown += values
   }
 
   Set.of(shown.map(nearest_whole)).size < Set.of(shown).size
+}
+
+fn belie_a_multiple(figures: [Int], text: Str) -> Bool {
+  [smaller, larger] = figures.sorted() else return false
+  [("halved", 2), ("doubled", 2), ("tripled", 3), ("quadrupled", 4)].any(((word, times)) => {
+    text.contains(word) and (smaller == 0 or nearest_whole(larger * 100 / smaller) != times * 10)
+  })
 }
 
 // A pronoun can't come before the subject that it stands for.
@@ -345,4 +354,9 @@ test "every sentence is true of a series that's full of ties and gaps" (seed: u6
   variety = 2 + rng.below(3)
   tenths = List.filled_by(rng.below(25), _ => choices[rng.below(variety)])
   audit(tenths, drawn_options(edit rng))
+}
+
+test "every sentence is true of a multiple that whole numbers may belie" {
+  from = each(1..=60)
+  audit([from, from * each(2..=4), from], Options { unit: Unit { places: 0 } })
 }
