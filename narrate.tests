@@ -182,6 +182,21 @@ test "the user's words, units and thresholds are used" {
   expect headline([4.0, 4.0], options) == "The lake stayed at 4°C from Jan to Feb."
 }
 
+test "an opening subject is used exactly as written" {
+  wording = Wording { subject: "mg of lead", opening_subject: "mg of lead" }
+  expect paragraph([1.0, 3.5], Options { wording })
+    == "mg of lead rose sharply, by 250%, from 1 in Jan to 3.5 in Feb. "
+      + "It was highest in Feb, at 3.5, and lowest in Jan, at 1."
+}
+
+test "an opening subject is only for the start of a sentence" {
+  wording = Wording { subject: "non-EU sales", opening_subject: "Non-EU sales" }
+  expect headline([1.0, 3.5], Options { wording })
+    == "Non-EU sales rose sharply, by 250%, from 1 in Jan to 3.5 in Feb."
+  expect headline([1.0, 4.0, 3.5], Options { wording })
+    == "Overall, non-EU sales rose sharply, by 250%, from 1 in Jan to 3.5 in Mar."
+}
+
 test "an abbreviation's period also ends its sentence" {
   points = [Point { label: "Jan.", value: 1.0 }, Point { label: "Feb.", value: 2.0 }]
   expect describe(points, Options { unit: Unit { suffix: " oz." } }).text()

@@ -8,6 +8,9 @@ pub type LabelCount = Int where it >= 1
 pub data Wording {
   // As it's written in the middle of a sentence.
   subject: Text = "the value",
+  // Used exactly as written where the subject begins a sentence. With none, `subject` is used, and
+  // may be given a capital.
+  opening_subject: Text? = none,
   is_plural: Bool = false,
   // Verbs in the past tense.
   rose: Text = "rose",
