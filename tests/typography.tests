@@ -1,16 +1,19 @@
 // Checks the joins between the user's words and the package's, in every kind of sentence.
 import narrate { Measure, Options, Point, Thresholds, Unit, Wording }
 
-// Describes every series of up to three points from a few values, with room for everything.
+// Describes every series of up to three points from a few values. Each gets a headline, so that any
+// kind of sentence may come first, and then room for everything.
 fn every_sentence(options: Options, label: Str) -> List<Text> {
   choices: List<F64?> = [none, 0.0, 1.0, 1.01, 2.0]
-  roomy = Options { ..options, max_sentences: 9 }
   var texts = List<Text>()
   for size in 0..=3 {
     for code in 0..choices.size.pow(size) {
       values = List.filled_by(size, at => choices[code / choices.size.pow(at) % choices.size])
-      described = narrate.describe(values.map(value => Point { label, value }), roomy)
-      texts.append(described.sentences.map(sentence => sentence.text))
+      points = values.map(value => Point { label, value })
+      for room in [1, 9] {
+        described = narrate.describe(points, Options { ..options, max_sentences: room })
+        texts.append(described.sentences.map(sentence => sentence.text))
+      }
     }
   }
 
@@ -40,4 +43,21 @@ test "a word that's left out leaves no stray space" {
     expect text == text.words().list().join(" ")
     expect not text.contains(" ,") and not text.contains(" .")
   }
+}
+
+test "an opening subject replaces a subject that begins a sentence, and nothing else" {
+  wording = Wording { subject: "lead", is_plural: each(false, true) }
+  opening = each("µg of lead", "Non-EU lead", " lead")
+  usual = every_sentence(Options { wording }, label: "May")
+  expected = usual.map(text => text.strip_prefix("Lead").map(rest => opening + rest) else text)
+  options = Options { wording: Wording { ..wording, opening_subject: opening } }
+  expect every_sentence(options, label: "May") == expected
+}
+
+test "the package's own first words aren't taken for a subject that's spelled like them" {
+  wording = Wording { subject: "lead", opening_subject: "µg", is_plural: each(false, true) }
+  subject = each("it", "they", "data", "there", "overall", "among")
+  usual = every_sentence(Options { wording }, label: "May")
+  expect every_sentence(Options { wording: Wording { ..wording, subject } }, label: "May")
+    == usual.map(text => text.replace("lead", subject))
 }
