@@ -4,7 +4,6 @@
 - **May a series that grew 2.5 times be said to have "more than doubled"?** That's true, but SPEC.md asks for "exactly true". For now the word is kept for exactly twice, and anything else gets a percentage.
 - **May the first and last values be compared when data is missing between them?** A reader would hear that as a trend, so for now they aren't.
 - **Should a repeated label, or a blank subject or verb, be refused?** For now they're used as given, as in "highest in Jan, at 2, and lowest in Jan, at 1" or "There is no data for ." Refusing repeats would rule out two years that are labeled just by month.
-- **Should the user be able to say how the subject starts a sentence?** For now its first letter becomes a capital, unless its first word has one. That keeps "pH" and "eBay", but leaves "non-EU sales" in lower case, and turns "µg of lead" into what looks like "Mg of lead".
 
 ## Rules that must always hold
 1. What's called highest or lowest really is, and if other points tie with it, I'm told.

@@ -43,10 +43,12 @@ Give the points in order, with `value: none` for each one that's missing. Labels
 | Option | Default | What it sets |
 |-|-|-|
 | `max_sentences` | 4 | The most sentences to write. There are fewer if there's less to say. |
-| `wording` | "the value" | `subject`, `is_plural`, the verbs `rose`, `fell` and `held_steady`, the adverbs `slightly` and `sharply`, the `preposition` before a label, and `max_labels`, how many ties or gaps are named (3) before the rest are counted. A blank adverb or preposition is left out. |
+| `wording` | "the value" | `subject`, `opening_subject`, `is_plural`, the verbs `rose`, `fell` and `held_steady`, the adverbs `slightly` and `sharply`, the `preposition` before a label, and `max_labels`, how many ties or gaps are named (3) before the rest are counted. A blank adverb or preposition is left out. |
 | `thresholds` | 5% and 20% | `slight_below` and `sharp_from`. With `measure: :amount` they're in the series' units, which you'll want if it reaches zero or goes below it. |
 | `unit` | bare numbers | `prefix`, `suffix`, `singular_suffix`, and the fewest decimal `places` to round to. Set `places` for computed values, which otherwise show all their digits. |
 | `change_unit` | none | Tells changes as amounts of this unit, such as degrees or percentage points, in place of percentages and multiples. |
+
+Write `subject` as it reads in the middle of a sentence. Where it's the first thing in one, its first character becomes a capital, unless its first word has a capital already. That keeps "pH" and "eBay", but it turns "mg of lead" into "Mg of lead", and leaves "non-EU sales" in lower case. For those, give `opening_subject`, which is used there exactly as written.
 
 ## How it chooses
 

@@ -5,7 +5,7 @@ import ./exact { Exact }
 import ./facts { Fact, Trend }
 import ./series { Extremes, Level, Point }
 import ./units { Unit }
-import ./wording { Wording, as_sentence, list_points, list_runs }
+import ./wording { Wording, capitalized, list_points, list_runs, with_period }
 
 pub data Writer {
   points: [Point],
@@ -15,6 +15,9 @@ pub data Writer {
   // What every value in the paragraph is rounded to, which may be more than the unit asks for.
   places: Size?,
 }
+
+// What a sentence calls the series, as its first words or after others.
+data Subject { opening: Text, inner: Text }
 
 // The places for a paragraph that tells these facts.
 pub fn places_for(told: [Fact], unit: Unit, change_unit: Unit?) -> Size? {
@@ -44,18 +47,29 @@ fn values_shown(fact: Fact) -> List<F64> {
 
 // `earlier` has the facts that the paragraph has told so far.
 pub fn Writer.sentence(self, fact: Fact, earlier: [Fact]) -> Text {
-  pronoun = if @wording.is_plural { "they" } else { "it" }
-  subject: Text = if earlier.is_empty() { @wording.subject } else { pronoun }
-  as_sentence(match fact {
+  subject = if earlier.is_empty() { @named_subject() } else { @pronoun() }
+  with_period(match fact {
     :overall(trend) => @overall(subject, trend)
-    :stretch(trend) =>
-      @stretch(if continues(trend, earlier) { "{subject} then" } else { subject }, trend)
+    :stretch(trend) => {
+      then = if continues(trend, earlier) { " then" } else { "" }
+      @stretch("{subject.opening}{then}", trend)
+    }
     :extremes(extremes) => @extremes(subject, extremes)
-    :constant(level) => @constant(subject, level)
+    :constant(level) => @constant(subject.opening, level)
     :missing(positions) =>
-      "data is missing for {list_runs(positions, @points, @wording.max_labels)}"
-    :no_data(_) => "there is no data for {@wording.subject}"
+      "Data is missing for {list_runs(positions, @points, @wording.max_labels)}"
+    :no_data(_) => "There is no data for {@wording.subject}"
   })
+}
+
+fn Writer.named_subject(self) -> Subject {
+  opening = @wording.opening_subject else capitalized(@wording.subject)
+  Subject { opening, inner: @wording.subject }
+}
+
+fn Writer.pronoun(self) -> Subject {
+  if @wording.is_plural { return Subject { opening: "They", inner: "they" } }
+  Subject { opening: "It", inner: "it" }
 }
 
 // "Then" would hide a gap, or a stretch that was left out, so it only joins stretches that touch.
@@ -63,10 +77,10 @@ fn continues(trend: Trend, earlier: [Fact]) -> Bool {
   earlier.last() is some(:stretch(previous)) and previous.stretch.end == trend.stretch.start
 }
 
-fn Writer.overall(self, subject: Str, trend: Trend) -> Text {
-  if trend.change.direction != :flat { return "overall, {subject} {@movement(trend)}" }
+fn Writer.overall(self, subject: Subject, trend: Trend) -> Text {
+  if trend.change.direction != :flat { return "Overall, {subject.inner} {@movement(trend)}" }
   ends = "{@when(trend.stretch.start)} and again {@when(trend.stretch.end)}"
-  "{subject} stood at {@value(trend.change.from)} {ends}, but varied in between"
+  "{subject.opening} stood at {@value(trend.change.from)} {ends}, but varied in between"
 }
 
 fn Writer.stretch(self, subject: Str, trend: Trend) -> Text {
@@ -120,12 +134,13 @@ fn percent_text(percent: Percent) -> Text {
   }
 }
 
-fn Writer.extremes(self, subject: Str, extremes: Extremes) -> Text {
+fn Writer.extremes(self, subject: Subject, extremes: Extremes) -> Text {
   // A missing value could have been higher or lower.
-  scope = if @points.any(point => point.value is none) { "among the recorded values, " } else { "" }
+  has_gaps = @points.any(point => point.value is none)
+  start = if has_gaps { "Among the recorded values, {subject.inner}" } else { subject.opening }
   was = if @wording.is_plural { "were" } else { "was" }
   (highest, lowest) = (@extreme(extremes.highest), @extreme(extremes.lowest))
-  "{scope}{subject} {was} highest {highest}, and lowest {lowest}"
+  "{start} {was} highest {highest}, and lowest {lowest}"
 }
 
 fn Writer.extreme(self, level: Level) -> Text {

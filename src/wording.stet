@@ -53,13 +53,14 @@ fn list_with_others(take names: List<Text>, others: Int) -> Text {
 }
 
 // A first word that has a capital already, such as "pH" or "iPhone", is left as it's spelled.
-pub fn as_sentence(clause: Str) -> Text {
-  require not clause.is_empty()
+pub fn capitalized(phrase: Str) -> Text {
+  (first_word, _) = phrase.cut(' ')
+  if first_word.chars.any(letter => unicode.is_upper(letter)) { return phrase }
+  initial = phrase.chars.first() else return phrase
+  "{unicode.title_char(initial)}{phrase[initial.utf8_size()..]}"
+}
 
-  // An abbreviation's period serves for the sentence too.
-  period = if clause.ends_with(".") { "" } else { "." }
-  (first_word, _) = clause.cut(' ')
-  if first_word.chars.any(letter => unicode.is_upper(letter)) { return "{clause}{period}" }
-  initial = clause.chars.first() else panic("a clause isn't empty")
-  "{unicode.title_char(initial)}{clause[initial.utf8_size()..]}{period}"
+// An abbreviation's period serves for the sentence too.
+pub fn with_period(clause: Str) -> Text {
+  if clause.ends_with(".") { clause } else { "{clause}." }
 }
