@@ -19,6 +19,7 @@ import ./src/wording
 pub type Point = series.Point
 pub type Unit = units.Unit
 pub type Wording = wording.Wording
+pub type WordingField = wording.WordingField
 pub type LabelCount = wording.LabelCount
 pub type Thresholds = change.Thresholds
 pub type Measure = change.Measure
@@ -51,7 +52,11 @@ pub data Sentence { text: Text, positions: List<Size>, fact: Fact }
 
 pub data Description { sentences: List<Sentence> }
 
-pub type Problem = not_finite(Size) | blank_label(Size) | bad_thresholds
+pub type Problem =
+  | not_finite(Size)
+  | blank_label(Size)
+  | bad_thresholds
+  | blank_wording(WordingField)
 
 Problem is Shown {
   fn text(self) -> Text {
@@ -59,6 +64,7 @@ Problem is Shown {
       :not_finite(at) => "the value at position {at} isn't finite (use none for missing data)"
       :blank_label(at) => "the label at position {at} is blank"
       :bad_thresholds => "the thresholds must be finite, with 0 <= slight_below <= sharp_from"
+      :blank_wording(field) => "the wording's `{field.name}` is blank"
     }
   }
 }

@@ -226,6 +226,15 @@ test "a refusal says what's wrong, and where" {
   expect Problem.bad_thresholds.text().ends_with("0 <= slight_below <= sharp_from")
 }
 
+test "a blank subject or verb is refused" {
+  expect paragraph([], Options { wording: Wording { subject: "" } }) fails :blank_wording(:subject)
+
+  no_verbs = Options { wording: Wording { fell: " ", held_steady: "" } }
+  expect paragraph([1.0, 3.5], no_verbs) fails :blank_wording(:fell)
+  expect paragraph([1.0, F64.nan()], no_verbs) fails :not_finite(1)
+  expect Problem.blank_wording(:held_steady).text() == "the wording's `held_steady` is blank"
+}
+
 test "thresholds that make no sense are refused" {
   thresholds = each(
     Thresholds { slight_below: -1.0 },

@@ -25,6 +25,9 @@ pub data Wording {
   max_labels: LabelCount = 3,
 }
 
+// The fields of a Wording that can't be blank.
+pub type WordingField = subject | rose | fell | held_steady | opening_subject
+
 // Names the positions, as in "May, July and 2 other points".
 pub fn list_points(positions: [Size], points: [Point], most: LabelCount) -> Text {
   named = positions.first_items(most)
