@@ -72,7 +72,7 @@ Problem is Shown {
 // Describes the points in the order that they're given.
 pub fn describe(points: [Point], options: Options = Options {}) -> Description fails Problem {
   claim terminates
-  claim succeeds == is_describable(points, options.thresholds)
+  claim succeeds == is_describable(points, options)
   claim if succeeds { result.sentences.size <= options.max_sentences }
   claim if succeeds and options.max_sentences > 0 { not result.sentences.is_empty() }
   claim if succeeds { facts.has_no_repeats(result.told_facts()) }
@@ -94,7 +94,7 @@ pub fn describe(points: [Point], options: Options = Options {}) -> Description f
     }
   }
 
-  check_input(points, options.thresholds)
+  check_input(points, options)
   ranked = ranking.rank(facts.find(points, options.thresholds), points)
   chosen = ranking.fit(ranked, options.max_sentences)
 
@@ -123,10 +123,10 @@ pub fn describe(points: [Point], options: Options = Options {}) -> Description f
 // The sentences as one paragraph of plain text.
 pub fn Description.text(self) -> Text { @sentences.map(sentence => sentence.text).join(" ") }
 
-fn check_input(points: [Point], thresholds: Thresholds) fails Problem {
-  claim succeeds == is_describable(points, thresholds)
+fn check_input(points: [Point], options: Options) fails Problem {
+  claim succeeds == is_describable(points, options)
 
-  if not thresholds.is_valid() { fail :bad_thresholds }
+  if not options.thresholds.is_valid() { fail :bad_thresholds }
   for position, point in points {
     if point.value is some(value) and not value.is_finite() { fail :not_finite(position) }
 
@@ -135,10 +135,11 @@ fn check_input(points: [Point], thresholds: Thresholds) fails Problem {
   }
 }
 
-pub spec fn is_describable(points: [Point], thresholds: Thresholds) -> Bool {
-  0.0 <= thresholds.slight_below <= thresholds.sharp_from
-    and thresholds.sharp_from.is_finite()
+pub spec fn is_describable(points: [Point], options: Options) -> Bool {
+  0.0 <= options.thresholds.slight_below <= options.thresholds.sharp_from
+    and options.thresholds.sharp_from.is_finite()
     and series.all_finite(points)
+    and wording.has_subject_and_verbs(options.wording)
     and every point in points { not point.label.is_blank() }
 }
 

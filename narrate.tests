@@ -235,6 +235,36 @@ test "a blank subject or verb is refused" {
   expect Problem.blank_wording(:held_steady).text() == "the wording's `held_steady` is blank"
 }
 
+test "the first blank word is named, even if no sentence would use it" {
+  blank = each("", " \t\n", "\u{a0}\u{200b}")
+  words = List<Text>.filled_by(5, _ => each("word", blank))
+  wording = Wording {
+    subject: words[0],
+    rose: words[1],
+    fell: words[2],
+    held_steady: words[3],
+    opening_subject: words[4],
+  }
+
+  options = Options { wording, max_sentences: 0 }
+  match words.find(blank) {
+    none => expect paragraph([], options) == ""
+    some(0) => expect paragraph([], options) fails :blank_wording(:subject)
+    some(1) => expect paragraph([], options) fails :blank_wording(:rose)
+    some(2) => expect paragraph([], options) fails :blank_wording(:fell)
+    some(3) => expect paragraph([], options) fails :blank_wording(:held_steady)
+    some(_) => expect paragraph([], options) fails :blank_wording(:opening_subject)
+  }
+}
+
+test "any other problem comes before a blank word" {
+  options = Options { wording: Wording { subject: "" } }
+  thresholds = Thresholds { slight_below: -1.0 }
+  expect paragraph([1.0], Options { ..options, thresholds }) fails :bad_thresholds
+  expect paragraph([1.0, F64.infinity()], options) fails :not_finite(1)
+  expect describe([Point { label: "", value: 1.0 }], options) fails :blank_label(0)
+}
+
 test "thresholds that make no sense are refused" {
   thresholds = each(
     Thresholds { slight_below: -1.0 },

@@ -67,3 +67,11 @@ pub fn capitalized(phrase: Str) -> Text {
 pub fn with_period(clause: Str) -> Text {
   if clause.ends_with(".") { clause } else { "{clause}." }
 }
+
+pub spec fn has_subject_and_verbs(words: Wording) -> Bool {
+  not (words.subject.is_blank()
+    or (words.opening_subject is some(opening) and opening.is_blank())
+    or words.rose.is_blank()
+    or words.fell.is_blank()
+    or words.held_steady.is_blank())
+}
