@@ -3,7 +3,7 @@
 ## Open questions
 - **May a series that grew 2.5 times be said to have "more than doubled"?** That's true, but SPEC.md asks for "exactly true". For now the word is kept for exactly twice, and anything else gets a percentage.
 - **May the first and last values be compared when data is missing between them?** A reader would hear that as a trend, so for now they aren't.
-- **Should a repeated label, or a blank subject or verb, be refused?** For now they're used as given, as in "highest in Jan, at 2, and lowest in Jan, at 1" or "There is no data for ." Refusing repeats would rule out two years that are labeled just by month.
+- **Should a repeated label be refused?** For now it's used as given, as in "highest in Jan, at 2, and lowest in Jan, at 1". Refusing repeats would rule out two years that are labeled just by month.
 
 ## Rules that must always hold
 1. What's called highest or lowest really is, and if other points tie with it, I'm told.
@@ -15,6 +15,7 @@
 7. I never get more sentences than I asked for, and no fact gives way to a lesser one.
 8. Within a description, two values have the same figure just if they're equal.
 9. The figures beside a word like "doubled" bear it out.
+10. No sentence lacks its subject or its verb.
 
 ## Other rules
 - A setback or a pause stays inside a rise or a fall if it's slight, doesn't go back past the stretch's start, and the series then goes on beyond where it was. It also has to be brief: no more points than half of the stretch so far, or a twentieth of the series, whichever is more.

@@ -36,7 +36,7 @@ Data is missing for March. [2]
 
 `describe(…).text()` is the whole paragraph, and `max_sentences: 1` makes it a headline. `sentence.fact` has what a sentence says as data (src/facts.stet). demo/main.stet has more examples.
 
-Give the points in order, with `value: none` for each one that's missing. Labels are only text, so a point that you leave out can't be noticed. `describe` fails with a `Problem` for a NaN or an infinity, a blank label, or thresholds that are negative or out of order.
+Give the points in order, with `value: none` for each one that's missing. Labels are only text, so a point that you leave out can't be noticed. `describe` fails with a `Problem` for a NaN or an infinity, a blank label, or thresholds that are negative or out of order. If there are none of those, it fails with `blank_wording` for a blank `subject`, `rose`, `fell` or `held_steady`, or an `opening_subject` that's given but blank, even if no sentence would use it. That names the first blank one, in this order.
 
 ## Options
 

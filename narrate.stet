@@ -133,6 +133,8 @@ fn check_input(points: [Point], options: Options) fails Problem {
     // A sentence couldn't say which point it meant.
     if point.label.is_blank() { fail :blank_label(position) }
   }
+
+  if wording.first_blank(options.wording) is some(field) { fail :blank_wording(field) }
 }
 
 pub spec fn is_describable(points: [Point], options: Options) -> Bool {

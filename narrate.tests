@@ -285,11 +285,25 @@ test "more room only adds facts" (values: List<i8?>, room: u8) {
   expect fewer.all(kept => more.any(each => each.fact == kept.fact))
 }
 
+fn filled_in(word: Str) -> Text {
+  if word.is_blank() { "word" } else { word }
+}
+
 test "any finite values can be described with any options" (values: List<F64?>, options: Options) {
   finite =
     values.map(value => if value is some(number) and number.is_finite() { value } else { none })
   thresholds = if options.thresholds.is_valid() { options.thresholds } else { Thresholds {} }
-  expect paragraph(finite, Options { ..options, thresholds }).is_empty()
+  drawn = options.wording
+  words = Wording {
+    ..drawn,
+    subject: filled_in(drawn.subject),
+    opening_subject: drawn.opening_subject.map(opening => filled_in(opening)),
+    rose: filled_in(drawn.rose),
+    fell: filled_in(drawn.fell),
+    held_steady: filled_in(drawn.held_steady),
+  }
+
+  expect paragraph(finite, Options { ..options, thresholds, wording: words }).is_empty()
     == (options.max_sentences == 0)
 }
 

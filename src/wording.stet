@@ -28,6 +28,15 @@ pub data Wording {
 // The fields of a Wording that can't be blank.
 pub type WordingField = subject | rose | fell | held_steady | opening_subject
 
+pub fn first_blank(words: Wording) -> WordingField? {
+  if words.subject.is_blank() { return :subject }
+  if words.rose.is_blank() { return :rose }
+  if words.fell.is_blank() { return :fell }
+  if words.held_steady.is_blank() { return :held_steady }
+  if words.opening_subject is some(opening) and opening.is_blank() { return :opening_subject }
+  none
+}
+
 // Names the positions, as in "May, July and 2 other points".
 pub fn list_points(positions: [Size], points: [Point], most: LabelCount) -> Text {
   named = positions.first_items(most)
