@@ -31,6 +31,7 @@ pub type Change {
   pub readonly percent: Percent?,
   pub readonly multiple: Multiple?,
 }
+  claim @from.is_finite() and @to.is_finite()
   claim (@direction == :rise) == (@to > @from) and (@direction == :fall) == (@to < @from)
   // There's never a percentage or a multiple of a zero or negative base.
   claim (@percent is not none) == (@from > 0.0 and @from != @to)

@@ -31,3 +31,17 @@ with_trend='if narrate.describe([]).sentences[0].fact is :stretch(trend)'
 expect_accepted "$with_trend { Console.print(trend.change.direction.name) }"
 expect_refused '_ = narrate.Change.between(F64.nan(), 1.0, narrate.Thresholds {})' \
   'between.*internal'
+expect_refused "$with_trend { _ = narrate.Change { ..trend.change, to: 0.0 } }" private-field
+
+# A type's alias exports its pub methods too, so it's easy to offer one by mistake. Of these, only
+# describe makes facts. The rest just read what they're given.
+offered=$(stet doc narrate.stet --quiet | sed -n 's/^pub fn \([A-Za-z0-9_.]*\).*/\1/p')
+echo "$offered" | LC_ALL=C sort > "$folder/offered"
+diff - "$folder/offered" <<END
+Description.text
+Fact.positions
+Stretch.positions
+Stretch.steps
+Thresholds.is_valid
+describe
+END
