@@ -25,3 +25,4 @@
 - If all the recorded values are equal, none is called highest or lowest.
 - "Then" only joins two stretches that touch.
 - A series with no values gets one sentence that says so. If it has no points either, that sentence has no positions.
+- Only `describe` makes a `Change`. The other functions that an importer can call just read what they're given.

@@ -41,7 +41,10 @@ pub fn Thresholds.is_valid(self) -> Bool {
   0.0 <= @slight_below <= @sharp_from and @sharp_from.is_finite()
 }
 
-pub fn Change.between(from: F64, to: F64, thresholds: Thresholds) -> Change {
+// This relies on the checks in `describe`. If it were `pub`, the type's alias would export it.
+internal fn Change.between(from: F64, to: F64, thresholds: Thresholds) -> Change {
+  proved require from.is_finite(), to.is_finite()
+
   claim identical(result.from, from) and identical(result.to, to)
   claim result.multiple_is_exact()
   claim is_earned(result.strength, from, to, thresholds)

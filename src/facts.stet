@@ -75,7 +75,7 @@ pub fn recorded_span(points: [Point]) -> Stretch? {
 }
 
 fn trend_over(points: [Point], stretch: Stretch, thresholds: Thresholds) -> Trend {
-  proved require series.has_no_gap(points, stretch.start, stretch.end)
+  proved require series.all_finite(points), series.has_no_gap(points, stretch.start, stretch.end)
 
   claim result.stretch == stretch and result.is_measured_on(points)
   claim result.is_judged_by(thresholds)
