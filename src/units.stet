@@ -46,15 +46,30 @@ fn neighbors(take values: List<F64>) -> List<Pair> {
 // Another place can blur a pair that was clear, as it does 1.49 and 1.51, so the pairs are checked
 // again until none needs more. Each goes as far as it needs at once, which keeps the passes few.
 fn fewest_clear_places(pairs: [Pair], fewest: Size) -> Size {
+  claim result >= fewest
+  claim every pair in pairs { pair.is_clear_at(result) or pair.is_unrounded_at(result) }
+  claim every fewer in fewest..result {
+    any pair in pairs { not pair.is_clear_at(fewer) }
+  }
+
   var all = fewest  // With this many, nothing is rounded.
-  for pair in pairs { all = max(all, max(pair.smaller.places, pair.larger.places)) }
+  for at, pair in pairs {
+    invariant every earlier in pairs[..at] { earlier.is_unrounded_at(all) }
+
+    all = max(all, max(pair.smaller.places, pair.larger.places))
+  }
 
   var places = fewest
   loop {
     decreases all - places
 
     tried = places
-    for pair in pairs {
+    for at, pair in pairs {
+      invariant tried <= places <= all
+      invariant if places == tried and tried < all {
+        every passed in pairs[..at] { passed.is_clear_at(tried) }
+      }
+
       while places < all and not pair.is_clear_at(places) { places += 1 }
     }
 
@@ -82,4 +97,8 @@ pub fn write(number: Exact, places: Size?, unit: Unit) -> Text {
   sign = if shown.digits.negative { "-" } else { "" }
   suffix = if figure == "1" { unit.singular_suffix else unit.suffix } else { unit.suffix }
   "{hedge}{sign}{unit.prefix}{figure}{suffix}"
+}
+
+spec fn Pair.is_unrounded_at(self, places: Size) -> Bool {
+  @smaller.places <= places and @larger.places <= places
 }
