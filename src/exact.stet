@@ -94,6 +94,9 @@ pub fn Exact.divided_by(self, divisor: Exact, places: Size) -> Exact {
 
 pub fn Exact.rounded(self, places: Size) -> Exact { @divided_by(Exact.whole(1), places) }
 
+// The zeros between the point and the first digit that isn't one. There are two in 0.0052.
+pub fn Exact.leading_zeros(self) -> Size { max(0, @places - @digits.magnitude.decimal().size) }
+
 // Writes the number with all of its places, and no sign, as in "1,234.50".
 pub fn Exact.unsigned_text(self) -> Text {
   digits = @digits.magnitude.decimal().pad_start(@places + 1, '0')

@@ -2,6 +2,9 @@ expect Exact.of(0.1).times_int(3).equals(Exact.of(0.3))
 expect Exact.of(0.1).plus(Exact.of(0.2)).is_below(Exact.of(0.1 + 0.2))
 expect Exact.of(-0.0).is_zero()
 
+expect [0.0052, -1e-300, 0.5, 10.001].map(value => Exact.of(value).leading_zeros())
+  == [2, 299, 0, 0]
+
 test "a number is written out in full" {
   expect Exact.of(-1234.5).unsigned_text() == "1,234.5"
   expect Exact.of(1.5e-7).unsigned_text() == "0.00000015"

@@ -18,8 +18,12 @@ data Pair { smaller: Exact, larger: Exact, must_keep_ratio: Bool = false }
 
 // Writes the size of a change, with enough places that it doesn't look like zero.
 pub fn write_amount(amount: Exact, unit: Unit) -> Text {
-  pairs = [Pair { smaller: Exact.whole(0), larger: amount }]
-  write(amount, unit.places.map(fewest => fewest_clear_places(pairs, fewest)), unit)
+  asked = unit.places else return write(amount, none, unit)
+
+  // This spares a tiny amount hundreds of tries that would all round it to zero.
+  fewest: Size = max(Int(asked), amount.leading_zeros())
+  pair = Pair { smaller: Exact.whole(0), larger: amount }
+  write(amount, fewest_clear_places([pair], fewest), unit)
 }
 
 // The fewest places, from the unit's own upward, that tell the values from each other and from

@@ -32,6 +32,8 @@ test "the smallest floats get the places that their ratio needs" {
 test "an amount gets more places only if it would look like zero" {
   expect write_amount(Exact.of(0.0042), Unit { places: 0 }) == "about 0.004"
   expect write_amount(Exact.of(1.0042), Unit { places: 0 }) == "about 1"
+  expect write_amount(Exact.of(0.0052), Unit { places: 0 }) == "about 0.01"
+  expect write_amount(Exact.of(5.2e-300), Unit { places: 2 }) == "about 0.{"0".repeat(298)}1"
 }
 
 test "two values are written alike only if they're equal" (a: F64, b: F64, places: u8?) {
