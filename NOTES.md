@@ -1,9 +1,7 @@
 # Notes
 
 ## Open questions
-- **May a series that grew 2.5 times be said to have "more than doubled"?** That's true, but SPEC.md asks for "exactly true". For now the word is kept for exactly twice, and anything else gets a percentage.
-- **May the first and last values be compared when data is missing between them?** A reader would hear that as a trend, so for now they aren't.
-- **Should a repeated label be refused?** For now it's used as given, as in "highest in Jan, at 2, and lowest in Jan, at 1". Refusing repeats would rule out two years that are labeled just by month.
+None.
 
 ## Rules that must always hold
 1. What's called highest or lowest really is, and if other points tie with it, I'm told.
@@ -18,6 +16,9 @@
 10. No sentence lacks its subject or its verb.
 
 ## Other rules
+- A multiple's word is only for the exact multiple. There's no "more than doubled".
+- The first and last values aren't compared across missing data.
+- Labels may repeat, and are used as given.
 - A setback or a pause stays inside a rise or a fall if it's slight, doesn't go back past the stretch's start, and the series then goes on beyond where it was. It also has to be brief: no more points than half of the stretch so far, or a twentieth of the series, whichever is more.
 - With thresholds in percent, a change from zero or below is neither slight nor sharp. Unless there's a `change_unit`, its sentence gives just the two values.
 - A percentage has at most one decimal place. One that would round to 0 is "less than 0.1%", and one that would round up to 100 is "more than 99.9%".

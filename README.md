@@ -36,7 +36,9 @@ Data is missing for March. [2]
 
 `describe(…).text()` is the whole paragraph, and `max_sentences: 1` makes it a headline. `sentence.fact` has what a sentence says as data (src/facts.stet). demo/main.stet has more examples.
 
-Give the points in order, with `value: none` for each one that's missing. Labels are only text, so a point that you leave out can't be noticed. `describe` fails with a `Problem` for a NaN or an infinity, a blank label, or thresholds that are negative or out of order. If there are none of those, it fails with `blank_wording` for a blank `subject`, `rose`, `fell` or `held_steady`, or an `opening_subject` that's given but blank, even if no sentence would use it. That names the first blank one, in this order.
+Give the points in order, with `value: none` for each one that's missing. Labels are only text, so a point that you leave out can't be noticed. They may repeat, and are used as given, so only a sentence's `positions` then tell those points apart.
+
+`describe` fails with a `Problem` for a NaN or an infinity, a blank label, or thresholds that are negative or out of order. If there are none of those, it fails with `blank_wording` for a blank `subject`, `rose`, `fell` or `held_steady`, or an `opening_subject` that's given but blank, even if no sentence would use it. That names the first blank one, in this order.
 
 ## Options
 
@@ -98,6 +100,8 @@ And these hold of the facts that are chosen:
 
 It's also proved that `describe` refuses exactly the input listed above, and never loops forever.
 
+Of the rounding, only the search is proved. Given pairs of numbers, it finds the fewest places at which they all pass its test, or stops where nothing is rounded. Choosing the pairs, and that test, are only tested.
+
 The proofs stop in three places. They say nothing of a sentence's `text`. Those about multiples and thresholds start from each number's decimal, and reading that from a float is only tested. And they don't rule out a panic. Indexes and arithmetic that the compiler can't prove safe are checked at run time.
 
 ## What's only tested
@@ -105,4 +109,5 @@ The proofs stop in three places. They say nothing of a sentence's `text`. Those 
 - **The words,** including "then", units, rounding, and the figures of percentages and amounts. tests/reader.tests reads the finished sentences back and checks them against the data, for thousands of series, with varied thresholds, units, wording and sentence limits. tests/figures.tests checks the rounding of whole descriptions against a plain model. tests/typography.tests checks spaces and periods.
 - **Which setbacks stay inside a stretch, when there's an overall change or a constant value to tell, the rest of the ranking, and the reading order.** tests/choice.tests compares those with a plain model of "How it chooses", at every sentence limit.
 - **Which `Problem` a refusal gives.**
-- **Size.** test/large.stet describes a million points. That takes one to three seconds for everyday values. Exact arithmetic on values such as 1e-300 is slower, and took up to 17 seconds.
+- **What an importer can call.** test/importer.sh checks the list, in which only `describe` makes facts.
+- **Size.** test/large.stet describes a million points. That takes one to three seconds for everyday values. Exact arithmetic on values such as 1e-300 is slower, and took up to 17 seconds. The script also writes descriptions of 100,000 sentences, which take under a second for everyday values, and took up to 5 seconds for values of every magnitude.
