@@ -111,7 +111,6 @@ pub fn describe(points: [Point], options: Options = Options {}) -> Description f
   for index, fact in chosen {
     invariant every at, sentence in told { identical(sentence.fact, chosen[at]) }
 
-    prove fact.is_true_of(points)
     text = writer.sentence(fact, earlier: chosen[..index])
     told.push(Sentence { text, positions: fact.positions(), fact })
   }

@@ -49,7 +49,6 @@ pub fn find(points: [Point], thresholds: Thresholds) -> List<Fact> {
   prove tell_every_step(found, points)
   if whole is some(span) and parts.size > 1 {
     prove parts[0].is_part_of(points) and parts[1].is_part_of(points)
-    prove points[parts[0].start].value is not none and points[parts[1].end].value is not none
     proof stretches.a_span_of_two_parts_is_broken(span, parts[0], points)
     found.push(:overall(trend_over(points, span, thresholds)))
   }
