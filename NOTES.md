@@ -1,7 +1,7 @@
 # Notes
 
 ## Open questions
-None.
+- **Should "averaged 20 in Jan" be the headline when another period holds values but has no average?** Take [10, 30] [500, missing] in one sentence. The ticket on periods says that equal averages with no one stretch over them rank first, and also that a headline mustn't pass over such values in silence. It spells that out only for overall changes and stretches, so the first rule is followed, and the headline is "The value averaged 20 in Jan." The 500 is told from the second sentence on.
 
 ## Rules that must always hold
 1. What's called highest or lowest really is, and if other points tie with it, I'm told.
@@ -14,6 +14,9 @@ None.
 8. Within a description, two values have the same figure just if they're equal.
 9. The figures beside a word like "doubled" bear it out.
 10. No sentence lacks its subject or its verb.
+11. An average is exactly that of all the points in its period, and is never passed off as a recorded value.
+12. All that I can trust of a change between values, I can trust of a change between averages. An average that's shown counts as a value in rules 8 and 9.
+13. Without periods, or if no two recorded values differ, nothing is averaged, and a description is what the points alone would give.
 
 ## Other rules
 - A multiple's word is only for the exact multiple. There's no "more than doubled".
@@ -26,4 +29,9 @@ None.
 - If all the recorded values are equal, none is called highest or lowest.
 - "Then" only joins two stretches that touch.
 - A series with no values gets one sentence that says so. If it has no points either, that sentence has no positions.
-- Only `describe` makes a `Change`. The other functions that an importer can call just read what they're given.
+- Averages are in use whenever the points name periods and two recorded values differ, even if no average is shown or no period has one. A unit with no `places` then takes them from all the recorded values, including those in a period with no average.
+- A period with no average is a gap. If it holds a recorded value, there's no overall change, and no stretch ranks first.
+- Between averages, a setback's length and the series' length are counted in periods.
+- "Averaged 20 in Jan, Feb and Apr" names each period by itself, as ties are named. Only periods with no average are named together.
+- "In each period" keeps its "in" whatever `period_preposition` is, and doesn't use `held_steady`.
+- Only `describe` makes a `Change` or an `Average`. The other functions that an importer can call just read what they're given.
