@@ -8,6 +8,7 @@ pub module
 
 import ./src/change
 import ./src/facts
+import ./src/periods
 import ./src/ranking
 import ./src/sentences { Writer }
 import ./src/series
@@ -57,6 +58,7 @@ pub type Problem =
   | blank_label(Size)
   | bad_thresholds
   | blank_wording(WordingField)
+  | blank_period(Size)
 
 Problem is Shown {
   fn text(self) -> Text {
@@ -65,6 +67,7 @@ Problem is Shown {
       :blank_label(at) => "the label at position {at} is blank"
       :bad_thresholds => "the thresholds must be finite, with 0 <= slight_below <= sharp_from"
       :blank_wording(field) => "the wording's `{field.name}` is blank"
+      :blank_period(at) => "the period at position {at} is blank or absent (name all or none)"
     }
   }
 }
@@ -134,6 +137,7 @@ fn check_input(points: [Point], options: Options) fails Problem {
   }
 
   if wording.first_blank(options.wording) is some(field) { fail :blank_wording(field) }
+  if periods.first_blank(points) is some(position) { fail :blank_period(position) }
 }
 
 pub spec fn is_describable(points: [Point], options: Options) -> Bool {
@@ -141,6 +145,7 @@ pub spec fn is_describable(points: [Point], options: Options) -> Bool {
     and options.thresholds.sharp_from.is_finite()
     and series.all_finite(points)
     and wording.has_subject_and_verbs(options.wording)
+    and periods.are_all_named_or_none(points)
     and every point in points { not point.label.is_blank() }
 }
 

@@ -1,7 +1,12 @@
 // A series of labeled values, and what can be read straight off it: its extremes and its gaps.
 
-// A value of none is missing data.
-pub data Point { label: Text, value: F64? }
+pub data Point {
+  label: Text,
+  // None is missing data.
+  value: F64?,
+  // Such as "March". Neighbors that name the same period are averaged together.
+  period: Text? = none,
+}
 
 // A value, and every position that has it, in order.
 pub data Level { value: F64, positions: List<Size> }
