@@ -5,8 +5,10 @@
 
 import big { Integer }
 
-// The number digits / 10^places.
-pub data Exact { digits: Integer, places: Size }
+// The number digits / 10^places / divisor. A decimal has no divisor, and an average needs one.
+pub data Exact { digits: Integer, places: Size, divisor: Divisor? = none }
+
+pub type Divisor = Integer where it.sign() > 0
 
 pub fn Exact.of(value: F64) -> Exact {
   require value.is_finite()
@@ -27,7 +29,13 @@ pub fn Exact.whole(number: Int) -> Exact { Exact { digits: Integer.from_int(numb
 // The number is top() / bottom().
 pub spec fn Exact.top(self) -> Int { @digits.value() }
 
-pub spec fn Exact.bottom(self) -> Int { big.power(10, @places) }
+pub spec fn Exact.bottom(self) -> Int { big.power(10, @places) * value_of(@divisor) }
+
+spec fn value_of(divisor: Divisor?) -> Int {
+  claim result > 0
+
+  if divisor is some(whole) { whole.value() } else { 1 }
+}
 
 // Whether this number is exactly numerator / denominator times the base.
 pub spec fn Exact.is_times(self, numerator: Int, denominator: Int, base: Exact) -> Bool {
@@ -49,68 +57,106 @@ pub fn Exact.is_below(self, other: Exact) -> Bool { @compare(other) < 0 }
 
 // Returns -1, 0 or 1, as this number is less than, equal to or greater than the other.
 pub fn Exact.compare(self, other: Exact) -> Int {
-  shifted(@digits, other.places).compare(shifted(other.digits, @places))
+  @times_bottom_of(other).compare(other.times_bottom_of(self))
 }
 
 pub fn Exact.plus(self, other: Exact) -> Exact {
   places = max(@places, other.places)
-  Exact { digits: @digits_at(places).add(other.digits_at(places)), places }
+  digits = @digits_over(places, other.divisor).add(other.digits_over(places, @divisor))
+  Exact { digits, places, divisor: product(@divisor, other.divisor) }
 }
 
 pub fn Exact.distance_to(self, other: Exact) -> Exact {
   claim result.top() * @bottom() * other.bottom() == @scaled_distance_to(other) * result.bottom()
 
   places = max(@places, other.places)
-  difference = @digits_at(places).sub(other.digits_at(places))
+  divisor = product(@divisor, other.divisor)
+  difference = @digits_over(places, other.divisor).sub(other.digits_over(places, @divisor))
   prove difference.value() * @bottom() * other.bottom()
-    == (@top() * other.bottom() - other.top() * @bottom()) * big.power(10, places)
-  Exact { digits: difference.abs(), places }
+    == (@top() * other.bottom() - other.top() * @bottom())
+      * (big.power(10, places) * value_of(divisor))
+  Exact { digits: difference.abs(), places, divisor }
 }
 
 pub fn Exact.times(self, other: Exact) -> Exact {
   claim result.top() == @top() * other.top() and result.bottom() == @bottom() * other.bottom()
 
   proof big.exponents_add(10, @places, other.places)
-  Exact { digits: @digits.mul(other.digits), places: @places + other.places }
+  divisor = product(@divisor, other.divisor)
+  Exact { digits: @digits.mul(other.digits), places: @places + other.places, divisor }
 }
 
 pub fn Exact.times_int(self, factor: Int) -> Exact {
-  Exact { digits: @digits.mul_int(factor), places: @places }
+  Exact { digits: @digits.mul_int(factor), places: @places, divisor: @divisor }
+}
+
+pub fn Exact.over(self, count: Size) -> Exact {
+  require count > 0
+
+  claim result.top() == @top() and result.bottom() == @bottom() * count
+
+  Exact { digits: @digits, places: @places, divisor: product(@divisor, Integer.from_int(count)) }
 }
 
 pub fn Exact.hundredth(self) -> Exact {
   claim result.top() == @top() and result.bottom() == @bottom() * 100
 
-  Exact { digits: @digits, places: @places + 2 }
+  Exact { digits: @digits, places: @places + 2, divisor: @divisor }
 }
 
 // A tie is rounded away from zero.
 pub fn Exact.divided_by(self, divisor: Exact, places: Size) -> Exact {
-  dividend = shifted(@digits, divisor.places + places)
-  digits = dividend.div_rounded(shifted(divisor.digits, @places), :half_up)
+  dividend = multiplied(shifted(@digits, divisor.places + places), divisor.divisor)
+  digits = dividend.div_rounded(divisor.times_bottom_of(self), :half_up)
     else panic("the divisor isn't zero")
   Exact { digits, places }
 }
 
 pub fn Exact.rounded(self, places: Size) -> Exact { @divided_by(Exact.whole(1), places) }
 
-// The zeros between the point and the first digit that isn't one. There are two in 0.0052.
+// The zeros between the point and the first digit that isn't one. There are two in 0.0052. A
+// divisor may add more, which aren't counted.
 pub fn Exact.leading_zeros(self) -> Size { max(0, @places - @digits.magnitude.decimal().size) }
 
-// Writes the number with all of its places, and no sign, as in "1,234.50".
+pub fn Exact.divisor_digits(self) -> Size { @divisor.map(whole => whole.decimal().size) else 0 }
+
+// Writes a decimal with all of its places, and no sign, as in "1,234.50".
 pub fn Exact.unsigned_text(self) -> Text {
+  require @divisor is none
+
   digits = @digits.magnitude.decimal().pad_start(@places + 1, '0')
   point = digits.size - @places
   whole = digits[..point].with_commas()
   if @places == 0 { whole } else { "{whole}.{digits[point..]}" }
 }
 
-fn Exact.digits_at(self, places: Size) -> Integer {
-  claim result.value() * @bottom() == @top() * big.power(10, places)
+fn Exact.times_bottom_of(self, other: Exact) -> Integer {
+  claim result.value() == @top() * other.bottom()
+
+  multiplied(shifted(@digits, other.places), other.divisor)
+}
+
+// The digits that this number would have with more places, and a further divisor.
+fn Exact.digits_over(self, places: Size, further: Divisor?) -> Integer {
+  claim result.value() * @bottom()
+    == @top() * big.power(10, places) * value_of(@divisor) * value_of(further)
 
   zeros: Size = places - @places
   proof big.exponents_add(10, zeros, @places)
-  shifted(@digits, zeros)
+  multiplied(shifted(@digits, zeros), further)
+}
+
+fn multiplied(take digits: Integer, factor: Divisor?) -> Integer {
+  claim result.value() == digits.value() * value_of(factor)
+
+  if factor is some(whole) { digits.mul(whole) } else { digits }
+}
+
+fn product(first: Divisor?, second: Divisor?) -> Divisor? {
+  claim value_of(result) == value_of(first) * value_of(second)
+
+  whole = first else return second
+  multiplied(whole, second)
 }
 
 fn shifted(digits: Integer, zeros: Size) -> Integer {

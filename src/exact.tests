@@ -40,3 +40,20 @@ test "arithmetic agrees with whole numbers of tenths and hundredths" (tenths: i1
   expect a.distance_to(b).times_int(100).equals(Exact.whole((a_cents - cents).abs()))
   expect a.times(b).times_int(10_000).equals(Exact.whole(a_cents * cents))
 }
+
+test "arithmetic with divisors agrees with whole fractions" (tenths: i8, whole: i8, m: u8, n: u8) {
+  (a_top, a_bottom, b_top, b_bottom) = (Int(tenths), (Int(m) + 1) * 10, Int(whole), Int(n) + 1)
+  a = Exact.of(F64(tenths) / 10.0).over(Int(m) + 1)
+  b = Exact.whole(whole).over(b_bottom)
+  (left, right, common) = (a_top * b_bottom, b_top * a_bottom, a_bottom * b_bottom)
+  expect a.compare(b) == (left - right).sign()
+  expect a.plus(b).times_int(common).equals(Exact.whole(left + right))
+  expect a.distance_to(b).times_int(common).equals(Exact.whole((left - right).abs()))
+  expect a.times(b).hundredth().times_int(common * 100).equals(Exact.whole(a_top * b_top))
+  if right != 0 {
+    expect a.divided_by(b, 3) == Exact.whole(left).divided_by(Exact.whole(right), 3)
+  }
+}
+
+expect Exact.whole(2).over(3).rounded(4).unsigned_text() == "0.6667"
+expect Exact.whole(-1).over(8).rounded(2).equals(Exact.of(-0.13))

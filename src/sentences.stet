@@ -21,15 +21,16 @@ data Subject { opening: Text, inner: Text }
 
 // The places for a paragraph that tells these facts.
 pub fn places_for(told: [Fact], unit: Unit, change_unit: Unit?) -> Size? {
-  var multiples = List<(F64, F64)>()
+  fewest = try unit.places
+  var multiples = List<(Exact, Exact)>()
   for fact in told {
     if fact is :overall(trend) | :stretch(trend)
         and multiple_told(trend.change, change_unit) is not none {
-      multiples.push((trend.change.from, trend.change.to))
+      multiples.push((Exact.of(trend.change.from), Exact.of(trend.change.to)))
     }
   }
 
-  units.places_for(told.flat_map(values_shown), multiples, unit)
+  units.places_for(told.flat_map(values_shown), [], multiples, fewest)
 }
 
 fn multiple_told(change: Change, change_unit: Unit?) -> Multiple? {

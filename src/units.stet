@@ -26,13 +26,17 @@ pub fn write_amount(amount: Exact, unit: Unit) -> Text {
   write(amount, fewest_clear_places([pair], fewest), unit)
 }
 
-// The fewest places, from the unit's own upward, that tell the values from each other and from
-// zero, and keep the ratio between the two ends of each multiple. Those ends are positive.
-pub fn places_for(values: [F64], multiples: [(F64, F64)], unit: Unit) -> Size? {
-  fewest = try unit.places
-  var pairs = neighbors(values + [0.0])
+// The fewest places, from `fewest` upward, that tell the values and averages from each other and
+// from zero, and keep the ratio between the two ends of each multiple. Those ends are positive.
+pub fn places_for(
+  values: [F64],
+  averages: [Exact],
+  multiples: [(Exact, Exact)],
+  fewest: Size,
+) -> Size {
+  var pairs = neighbors(values + [0.0], averages)
   for (from, to) in multiples {
-    (smaller, larger) = (Exact.of(min(from, to)), Exact.of(max(from, to)))
+    (smaller, larger) = if from.is_below(to) { (from, to) } else { (to, from) }
     pairs.push(Pair { smaller, larger, must_keep_ratio: true })
   }
 
@@ -40,27 +44,33 @@ pub fn places_for(values: [F64], multiples: [(F64, F64)], unit: Unit) -> Size? {
 }
 
 // Rounding keeps numbers in order, so they all look different if each does from the next.
-fn neighbors(take values: List<F64>) -> List<Pair> {
+fn neighbors(take values: List<F64>, averages: [Exact]) -> List<Pair> {
+  // Floats are much quicker to sort, so exact numbers are only sorted to fit averages among them.
   values.sort_by(value => value)
   values.dedup()
-  numbers = values.map(value => Exact.of(value))
-  List.filled_by(numbers.size - 1, at => Pair { smaller: numbers[at], larger: numbers[at + 1] })
+  var numbers = values.map(value => Exact.of(value)) + averages
+  if not averages.is_empty() { numbers.sort_with((a, b) => a.is_below(b)) }
+
+  var pairs =
+    List.filled_by(numbers.size - 1, at => Pair { smaller: numbers[at], larger: numbers[at + 1] })
+  pairs.retain(pair => pair.smaller.is_below(pair.larger))
+  pairs
 }
 
 // Another place can blur a pair that was clear, as it does 1.49 and 1.51, so the pairs are checked
 // again until none needs more. Each goes as far as it needs at once, which keeps the passes few.
 fn fewest_clear_places(pairs: [Pair], fewest: Size) -> Size {
   claim result >= fewest
-  claim every pair in pairs { pair.is_clear_at(result) or pair.is_unrounded_at(result) }
+  claim every pair in pairs { pair.is_clear_at(result) or pair.ample_places() <= result }
   claim every fewer in fewest..result {
     any pair in pairs { not pair.is_clear_at(fewer) }
   }
 
-  var all = fewest  // With this many, nothing is rounded.
+  var all = fewest  // With this many, every pair is clear.
   for at, pair in pairs {
-    invariant every earlier in pairs[..at] { earlier.is_unrounded_at(all) }
+    invariant every earlier in pairs[..at] { earlier.ample_places() <= all }
 
-    all = max(all, max(pair.smaller.places, pair.larger.places))
+    all = max(all, pair.ample_places())
   }
 
   var places = fewest
@@ -81,6 +91,13 @@ fn fewest_clear_places(pairs: [Pair], fewest: Size) -> Size {
   }
 }
 
+// With this many places, two decimals aren't rounded at all. A third always is, but two numbers
+// differ by at least their last place over both divisors. The divisors' digits are counted twice,
+// which also leaves enough figures for a ratio.
+fn Pair.ample_places(self) -> Size {
+  max(@smaller.places, @larger.places) + 2 * (@smaller.divisor_digits() + @larger.divisor_digits())
+}
+
 fn Pair.is_clear_at(self, places: Size) -> Bool {
   (low, high) = (@smaller.rounded(places), @larger.rounded(places))
   if not @must_keep_ratio { return not low.equals(high) }
@@ -88,7 +105,7 @@ fn Pair.is_clear_at(self, places: Size) -> Bool {
   not low.is_zero() and high.divided_by(low, places: 1).equals(true_ratio)
 }
 
-// A number that had to be rounded begins with "about".
+// A number that had to be rounded begins with "about". Only a decimal can do without places.
 pub fn write(number: Exact, places: Size?, unit: Unit) -> Text {
   shown = number.rounded(places else number.places)
   figure = if places is none {
@@ -101,8 +118,4 @@ pub fn write(number: Exact, places: Size?, unit: Unit) -> Text {
   sign = if shown.digits.negative { "-" } else { "" }
   suffix = if figure == "1" { unit.singular_suffix else unit.suffix } else { unit.suffix }
   "{hedge}{sign}{unit.prefix}{figure}{suffix}"
-}
-
-spec fn Pair.is_unrounded_at(self, places: Size) -> Bool {
-  @smaller.places <= places and @larger.places <= places
 }

@@ -1,7 +1,7 @@
 fn written(value: F64, unit: Unit) -> Text { written_pair(value, value, unit).0 }
 
 fn written_pair(first: F64, second: F64, unit: Unit) -> (Text, Text) {
-  places = places_for([first, second], [], unit)
+  places = unit.places.map(fewest => places_for([first, second], [], [], fewest))
   (write(Exact.of(first), places, unit), write(Exact.of(second), places, unit))
 }
 
@@ -25,8 +25,33 @@ test "rounding never makes a number look like zero, or like the one beside it" {
 }
 
 test "the smallest floats get the places that their ratio needs" {
-  expect places_for([1.4e-300, 2.8e-300], [(1.4e-300, 2.8e-300)], Unit { places: 0 }) == 301
-  expect places_for([1e-323, 5e-324], [(1e-323, 5e-324)], Unit { places: 0 }) == 324
+  expect places_for_multiple(1.4e-300, 2.8e-300) == 301
+  expect places_for_multiple(1e-323, 5e-324) == 324
+}
+
+fn places_for_multiple(from: F64, to: F64) -> Size {
+  places_for([from, to], [], [(Exact.of(from), Exact.of(to))], fewest: 0)
+}
+
+test "an average is told from the values around it, unless it equals one" {
+  (third, half) = (Exact.whole(1).over(3), Exact.whole(2).over(4))
+  expect places_for([0.333], [third], [], fewest: 0) == 4
+  expect places_for([0.5, 2.0], [half, third, Exact.whole(2).over(6)], [], fewest: 0) == 1
+  expect write(third, 2, Unit {}) == "about 0.33" and write(half, 2, Unit {}) == "0.50"
+  expect write_amount(Exact.whole(1).over(3000), Unit { places: 0 }) == "about 0.0003"
+}
+
+test "the closest averages, and the smallest multiples, are clear with ample places" {
+  count = each(1..=120) * each(1, 9_999)
+  unit = Exact.of(each(1.0, 0.001))
+  smaller = unit.over(count + 1)
+  for pair in [
+    Pair { smaller: Exact.whole(0), larger: smaller },
+    Pair { smaller, larger: unit.over(count) },
+    Pair { smaller, larger: smaller.times_int(each(2..=4)), must_keep_ratio: true },
+  ] {
+    expect pair.is_clear_at(pair.ample_places()) and pair.is_clear_at(pair.ample_places() + 1)
+  }
 }
 
 test "an amount gets more places only if it would look like zero" {
