@@ -1,6 +1,7 @@
 // Measures the change between two values, and decides which words it has earned.
 
 import ./exact { Exact }
+import ./quantity { Quantity }
 
 pub type Direction = rise | fall | flat
 pub type Strength = slight | moderate | sharp
@@ -22,9 +23,9 @@ pub type Precision = exactly | about | less_than | more_than
 // A percentage as it's stated, such as about "33.3". It has no sign.
 pub data Percent { precision: Precision, figure: Text }
 
-pub type Change {
-  pub readonly from: F64,
-  pub readonly to: F64,
+pub type Change<V: Quantity = F64> {
+  pub readonly from: V,
+  pub readonly to: V,
   pub readonly direction: Direction,
   // None if nothing changed, or if the thresholds are percentages and there's no percentage.
   pub readonly strength: Strength?,
@@ -32,47 +33,50 @@ pub type Change {
   pub readonly multiple: Multiple?,
 }
   claim @from.is_finite() and @to.is_finite()
-  claim (@direction == :rise) == (@to > @from) and (@direction == :fall) == (@to < @from)
+  claim @direction.leads(@from, @to)
   // There's never a percentage or a multiple of a zero or negative base.
-  claim (@percent is not none) == (@from > 0.0 and @from != @to)
-  claim if @multiple is not none { @from > 0.0 }
+  claim (@percent is not none) == (@from.exceeds_zero() and @direction != :flat)
+  claim if @multiple is not none { @from.exceeds_zero() }
 
 pub fn Thresholds.is_valid(self) -> Bool {
   0.0 <= @slight_below <= @sharp_from and @sharp_from.is_finite()
 }
 
 // This relies on the checks in `describe`. If it were `pub`, the type's alias would export it.
-internal fn Change.between(from: F64, to: F64, thresholds: Thresholds) -> Change {
+internal fn Change.between(from: V, to: V, thresholds: Thresholds) -> Change<V> {
   proved require from.is_finite(), to.is_finite()
 
   claim identical(result.from, from) and identical(result.to, to)
   claim result.multiple_is_exact()
   claim is_earned(result.strength, from, to, thresholds)
 
-  has_ratio = is_base(from) and from != to
+  direction = direction_of(from, to)
+  has_ratio = is_base(from) and direction != :flat
   Change {
     from,
     to,
-    direction: direction_of(from, to),
+    direction,
     strength: strength_of(from, to, thresholds),
-    percent: if has_ratio { percent_of(Exact.of(from), Exact.of(to)) } else { none },
-    multiple: if has_ratio { multiple_of(Exact.of(from), Exact.of(to)) } else { none },
+    percent: if has_ratio { percent_of(from.exact(), to.exact()) } else { none },
+    multiple: if has_ratio { multiple_of(from.exact(), to.exact()) } else { none },
   }
 }
 
 // How far the value moved, in the series' units.
-pub fn amount_of(from: F64, to: F64) -> Exact { Exact.of(from).distance_to(Exact.of(to)) }
+pub fn amount_of<V: Quantity>(from: V, to: V) -> Exact { from.exact().distance_to(to.exact()) }
 
-pub fn direction_of(from: F64, to: F64) -> Direction {
-  if to > from { :rise } else if to < from { :fall } else { :flat }
+pub fn direction_of<V: Quantity>(from: V, to: V) -> Direction {
+  claim result.leads(from, to)
+
+  if from.is_below(to) { :rise } else if to.is_below(from) { :fall } else { :flat }
 }
 
-pub fn strength_of(from: F64, to: F64, thresholds: Thresholds) -> Strength? {
+pub fn strength_of<V: Quantity>(from: V, to: V, thresholds: Thresholds) -> Strength? {
   claim is_earned(result, from, to, thresholds)
 
   measure = thresholds.measure
-  if from == to or (measure == :percent and not is_base(from)) { return none }
-  (first, last) = (Exact.of(from), Exact.of(to))
+  if direction_of(from, to) == :flat or (measure == :percent and not is_base(from)) { return none }
+  (first, last) = (from.exact(), to.exact())
   amount = first.distance_to(last)
 
   // What a threshold of 1 comes to, in the series' units.
@@ -91,7 +95,7 @@ pub fn strength_of(from: F64, to: F64, thresholds: Thresholds) -> Strength? {
 }
 
 // A ratio to zero doesn't exist, and a ratio to a negative number points the wrong way.
-fn is_base(value: F64) -> Bool { value > 0.0 }
+fn is_base<V: Quantity>(value: V) -> Bool { value.is_positive() }
 
 fn multiple_of(from: Exact, to: Exact) -> Multiple? {
   claim is_the_multiple(result, from, to)
@@ -122,24 +126,32 @@ fn percent_of(from: Exact, to: Exact) -> Percent {
   }
 }
 
-pub spec fn Direction.leads(self, from: F64, to: F64) -> Bool {
+pub spec fn Direction.leads<V: Quantity>(self, from: V, to: V) -> Bool {
   match self {
-    :rise => from < to
-    :fall => from > to
-    :flat => from == to
+    :rise => from.is_less_than(to)
+    :fall => to.is_less_than(from)
+    :flat => not from.is_less_than(to) and not to.is_less_than(from)
   }
 }
 
 // Whether the thresholds give this strength to the change.
-pub spec fn is_earned(strength: Strength?, from: F64, to: F64, thresholds: Thresholds) -> Bool {
+pub spec fn is_earned<V: Quantity>(
+  strength: Strength?,
+  from: V,
+  to: V,
+  thresholds: Thresholds,
+) -> Bool {
   opaque
 
   measure = thresholds.measure
-  if from == to or (measure == :percent and not from > 0.0) { return strength is none }
+  if Direction.flat.leads(from, to) or (measure == :percent and not from.exceeds_zero()) {
+    return strength is none
+  }
+
   if from.is_finite()
-      and Exact.of(from) returns first
+      and from.exact() returns first
       and to.is_finite()
-      and Exact.of(to) returns last
+      and to.exact() returns last
       and thresholds.slight_below.is_finite()
       and Exact.of(thresholds.slight_below) returns low
       and thresholds.sharp_from.is_finite()
@@ -168,11 +180,11 @@ spec fn is_under(limit: Exact, measure: Measure, from: Exact, to: Exact) -> Bool
 pub spec fn Change.multiple_is_exact(self) -> Bool {
   opaque
 
-  if @from == @to or not @from > 0.0 { return @multiple is none }
+  if @direction == :flat or not @from.exceeds_zero() { return @multiple is none }
   if @from.is_finite()
-      and Exact.of(@from) returns from
+      and @from.exact() returns from
       and @to.is_finite()
-      and Exact.of(@to) returns to {
+      and @to.exact() returns to {
     is_the_multiple(@multiple, from, to)
   }
 }

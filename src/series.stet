@@ -1,9 +1,11 @@
 // A series of labeled values, and what can be read straight off it: its extremes and its gaps.
 
-pub data Point {
+import ./quantity { Quantity }
+
+pub data Point<V = F64> {
   label: Text,
   // None is missing data.
-  value: F64?,
+  value: V?,
   // Such as "March". Neighbors that name the same period are averaged together.
   period: Text? = none,
 }
@@ -13,11 +15,11 @@ pub data Level { value: F64, positions: List<Size> }
 
 pub data Extremes { highest: Level, lowest: Level }
 
-pub fn value_at(points: [Point], position: Size) -> F64 {
+pub fn value_at<V>(points: [Point<V>], position: Size) -> read V {
   points[position].value else panic("only a recorded value is asked for")
 }
 
-pub fn missing_positions(points: [Point]) -> List<Size> {
+pub fn missing_positions<V>(points: [Point<V>]) -> List<Size> {
   claim are_the_gaps(result, points)
 
   positions_where(points, point => point.value is none)
@@ -49,7 +51,7 @@ fn level_of(points: [Point], value: F64) -> Level {
   Level { value, positions: positions_where(points, point => point.value == value) }
 }
 
-fn positions_where(points: [Point], matches: fn(Point) -> Bool) -> List<Size> {
+fn positions_where<V>(points: [Point<V>], matches: fn(Point<V>) -> Bool) -> List<Size> {
   claim is_ascending(result)
   claim every position in result { position < points.size and matches(points[position]) }
   claim every position, point in points {
@@ -64,19 +66,14 @@ fn positions_where(points: [Point], matches: fn(Point) -> Bool) -> List<Size> {
   positions
 }
 
-pub spec fn all_finite(points: [Point]) -> Bool {
+pub spec fn all_finite<V: Quantity>(points: [Point<V>]) -> Bool {
   every point in points {
     if point.value is some(value) { value.is_finite() }
   }
 }
 
-// A spec needs an answer for any position, but only recorded ones are asked for.
-pub spec fn recorded_at(points: [Point], position: Int) -> F64 {
-  if 0 <= position < points.size and points[position].value is some(value) { value } else { 0.0 }
-}
-
 // Whether there's a value at both positions, and at each one between them.
-pub spec fn has_no_gap(points: [Point], start: Int, end: Int) -> Bool {
+pub spec fn has_no_gap<V: Quantity>(points: [Point<V>], start: Int, end: Int) -> Bool {
   0 <= start < end < points.size
     and every position in start..end + 1 { points[position].value is not none }
 }
@@ -88,7 +85,7 @@ pub spec fn is_ascending(positions: [Size]) -> Bool {
   }
 }
 
-pub spec fn are_the_gaps(positions: [Size], points: [Point]) -> Bool {
+pub spec fn are_the_gaps<V>(positions: [Size], points: [Point<V>]) -> Bool {
   is_ascending(positions)
     and (every position in positions { position < points.size and points[position].value is none })
     and every position, point in points {

@@ -1,7 +1,8 @@
 // Divides a series into stretches that rise, fall or hold steady.
 
 import ./change { Direction, Thresholds, direction_of, strength_of }
-import ./series { Point, all_finite, has_no_gap, recorded_at, value_at }
+import ./quantity { Quantity }
+import ./series { Point, all_finite, has_no_gap, value_at }
 
 // A setback is brief if it's no longer than half of the stretch so far, or a twentieth of the
 // series. Without the second, a dense and noisy trend would never get started.
@@ -15,8 +16,8 @@ pub data Stretch {
   is_unbroken: Bool,
 }
 
-// Where the series next goes beyond some point's value, and the furthest that it goes back first.
-data Advance { position: Size, worst: F64 }
+// Where the series next goes beyond some point's value, and where it goes furthest back first.
+data Advance { position: Size, worst: Size }
 
 pub fn Stretch.steps(self) -> Int { @end - @start }
 
@@ -25,7 +26,7 @@ pub fn Stretch.positions(self) -> List<Size> {
 }
 
 // Every step from one recorded value to the next belongs to one stretch. No stretch crosses a gap.
-pub fn divide(points: [Point], thresholds: Thresholds) -> List<Stretch> {
+pub fn divide<V: Quantity>(points: [Point<V>], thresholds: Thresholds) -> List<Stretch> {
   proved require all_finite(points)
 
   claim every stretch in result { stretch.is_part_of(points) }
@@ -39,12 +40,12 @@ pub fn divide(points: [Point], thresholds: Thresholds) -> List<Stretch> {
     invariant every stretch in found { stretch.is_part_of(points) and stretch.end <= start }
     invariant cover_steps_before(found, start, points)
 
-    if points[start].value is none or points[start + 1].value is none {
+    direction = direction_at(points, start, start + 1) else {
       start += 1
       continue
     }
 
-    stretch = match direction_of(value_at(points, start), value_at(points, start + 1)) {
+    stretch = match direction {
       :rise => moving_from(points, start, upward, thresholds)
       :fall => moving_from(points, start, downward, thresholds)
       :flat => steady_from(points, start)
@@ -57,19 +58,24 @@ pub fn divide(points: [Point], thresholds: Thresholds) -> List<Stretch> {
   found
 }
 
-fn steady_from(points: [Point], start: Size) -> Stretch {
+// Returns none if either value is missing.
+fn direction_at<V: Quantity>(points: [Point<V>], from: Size, to: Size) -> Direction? {
+  direction_of(try points[from].value, try points[to].value)
+}
+
+fn steady_from<V: Quantity>(points: [Point<V>], start: Size) -> Stretch {
   proved require takes_step(points, start, :flat)
 
   claim result.start == start and result.is_part_of(points)
 
   var end: Size = start + 1
-  while end + 1 < points.size and points[end + 1].value == points[start].value { end += 1 }
+  while end + 1 < points.size and direction_at(points, start, end + 1) == :flat { end += 1 }
   Stretch { start, end, is_unbroken: true }
 }
 
 // A rise or fall runs on past any setback that's minor, so that noise doesn't cut it into pieces.
-fn moving_from(
-  points: [Point],
+fn moving_from<V: Quantity>(
+  points: [Point<V>],
   start: Size,
   onward: [Advance?],
   thresholds: Thresholds,
@@ -84,7 +90,7 @@ fn moving_from(
   var stretch = Stretch { start, end: start + 1, is_unbroken: true }
   while onward[stretch.end] is some(advance) {
     invariant stretch.start == start and has_no_gap(points, start, stretch.end)
-    invariant direction.leads(recorded_at(points, start), recorded_at(points, stretch.end))
+    invariant goes(points, start, stretch.end, direction)
     invariant stretch.is_unbroken == stretch.always_goes(direction, points)
     invariant stretch.stays_between_ends(points)
 
@@ -100,27 +106,28 @@ fn moving_from(
 }
 
 // Judges the points between the end of a stretch and its next advance.
-fn is_minor_setback(
-  points: [Point],
+fn is_minor_setback<V: Quantity>(
+  points: [Point<V>],
   stretch: Stretch,
   advance: Advance,
   thresholds: Thresholds,
 ) -> Bool {
   origin = value_at(points, stretch.start)
   furthest = value_at(points, stretch.end)
-  worst = advance.worst
+  worst = value_at(points, advance.worst)
   length = advance.position - stretch.end - 1
 
   is_brief = length <= max((stretch.steps() + 1) / 2, points.size / brief_spells_per_series)
-  is_within = origin <= worst <= furthest or furthest <= worst <= origin
+  is_within = direction_of(worst, origin) != direction_of(origin, furthest)
   is_brief
     and is_within
-    and (worst == furthest or strength_of(furthest, worst, thresholds) == :slight)
+    and (direction_of(furthest, worst) == :flat
+      or strength_of(furthest, worst, thresholds) == :slight)
 }
 
 // Finds each point's advance in one direction, or none if a gap or the end comes first. Each search
 // leaps along the advances that are already known, so together they take linear time.
-fn advances(points: [Point], direction: Direction) -> List<Advance?> {
+fn advances<V: Quantity>(points: [Point<V>], direction: Direction) -> List<Advance?> {
   proved require all_finite(points), direction != :flat
 
   claim are_advances_from(result, 0, direction, points)
@@ -133,16 +140,20 @@ fn advances(points: [Point], direction: Direction) -> List<Advance?> {
   found
 }
 
-fn advance_from(points: [Point], start: Size, direction: Direction, later: [Advance?]) -> Advance? {
+fn advance_from<V: Quantity>(
+  points: [Point<V>],
+  start: Size,
+  direction: Direction,
+  later: [Advance?],
+) -> Advance? {
   proved require all_finite(points), direction != :flat, start < points.size
   proved require are_advances_from(later, start + 1, direction, points)
 
   claim is_advance(result, start, direction, points)
 
-  value = try points[start].value
   if start + 1 == points.size { return none }
-  var advance = Advance { position: start + 1, worst: value }
-  while direction_of(value, try points[advance.position].value) != direction {
+  var advance = Advance { position: start + 1, worst: start }
+  while (try direction_at(points, start, advance.position)) != direction {
     invariant start < advance.position < points.size
 
     // Nothing that was leapt over is missing, beyond the start's value or worse than the worst.
@@ -150,21 +161,21 @@ fn advance_from(points: [Point], start: Size, direction: Direction, later: [Adva
 
     leap = try later[advance.position]
     advance.position = leap.position
-    if direction_of(leap.worst, advance.worst) == direction { advance.worst = leap.worst }
+    if direction_at(points, leap.worst, advance.worst) == direction { advance.worst = leap.worst }
   }
 
   advance
 }
 
 // It crosses no gap, and it's unbroken just if each step goes the way that its ends do.
-pub spec fn Stretch.is_true_of(self, points: [Point]) -> Bool {
+pub spec fn Stretch.is_true_of<V: Quantity>(self, points: [Point<V>]) -> Bool {
   has_no_gap(points, @start, @end)
     and @is_unbroken == @always_goes(direction_between(points, @start, @end), points)
 }
 
 // Unlike an overall change, a part hides no peak or dip beyond its ends. It sets off the way that
 // it goes, and doesn't stop while the series carries straight on.
-pub spec fn Stretch.is_part_of(self, points: [Point]) -> Bool {
+pub spec fn Stretch.is_part_of<V: Quantity>(self, points: [Point<V>]) -> Bool {
   opaque
 
   direction = direction_between(points, @start, @end)
@@ -174,7 +185,11 @@ pub spec fn Stretch.is_part_of(self, points: [Point]) -> Bool {
     and not takes_step(points, @end, direction)
 }
 
-pub proof fn a_span_of_two_parts_is_broken(span: Stretch, first: Stretch, points: [Point]) {
+pub proof fn a_span_of_two_parts_is_broken<V: Quantity>(
+  span: Stretch,
+  first: Stretch,
+  points: [Point<V>],
+) {
   require has_no_gap(points, span.start, span.end), not span.is_unbroken
   require first.is_part_of(points), span.start <= first.start, first.end < span.end
 
@@ -182,33 +197,49 @@ pub proof fn a_span_of_two_parts_is_broken(span: Stretch, first: Stretch, points
 }
 
 // If the two ends are equal, then so is everything between them.
-spec fn Stretch.stays_between_ends(self, points: [Point]) -> Bool {
-  first = recorded_at(points, @start)
-  last = recorded_at(points, @end)
+spec fn Stretch.stays_between_ends<V: Quantity>(self, points: [Point<V>]) -> Bool {
   every position in @start..@end {
-    first <= recorded_at(points, position) <= last or last <= recorded_at(points, position) <= first
+    (not is_lower(points, position, @start) and not is_lower(points, @end, position))
+      or (not is_lower(points, position, @end) and not is_lower(points, @start, position))
   }
 }
 
-spec fn Stretch.always_goes(self, direction: Direction, points: [Point]) -> Bool {
+spec fn Stretch.always_goes<V: Quantity>(self, direction: Direction, points: [Point<V>]) -> Bool {
   every position in @start..@end { takes_step(points, position, direction) }
 }
 
 // Whether the series goes that way from this position to the next.
-spec fn takes_step(points: [Point], position: Int, direction: Direction) -> Bool {
-  has_step(points, position)
-    and direction.leads(recorded_at(points, position), recorded_at(points, position + 1))
+spec fn takes_step<V: Quantity>(points: [Point<V>], position: Int, direction: Direction) -> Bool {
+  goes(points, position, position + 1, direction)
 }
 
-pub spec fn has_step(points: [Point], position: Int) -> Bool {
+// Whether both positions have values, and it's that way from one to the other.
+spec fn goes<V: Quantity>(points: [Point<V>], from: Int, to: Int, direction: Direction) -> Bool {
+  0 <= from < points.size
+    and 0 <= to < points.size
+    and points[from].value is some(first)
+    and points[to].value is some(last)
+    and direction.leads(first, last)
+}
+
+spec fn is_lower<V: Quantity>(points: [Point<V>], position: Int, other: Int) -> Bool {
+  goes(points, position, other, :rise)
+}
+
+pub spec fn has_step<V: Quantity>(points: [Point<V>], position: Int) -> Bool {
   0 <= position < points.size - 1
     and points[position].value is not none
     and points[position + 1].value is not none
 }
 
-spec fn direction_between(points: [Point], start: Int, end: Int) -> Direction {
-  (from, to) = (recorded_at(points, start), recorded_at(points, end))
-  if from < to { :rise } else if from > to { :fall } else { :flat }
+spec fn direction_between<V: Quantity>(points: [Point<V>], start: Int, end: Int) -> Direction {
+  if is_lower(points, start, end) {
+    :rise
+  } else if is_lower(points, end, start) {
+    :fall
+  } else {
+    :flat
+  }
 }
 
 pub spec fn are_in_order(parts: [Stretch]) -> Bool {
@@ -217,7 +248,11 @@ pub spec fn are_in_order(parts: [Stretch]) -> Bool {
   }
 }
 
-pub spec fn cover_steps_before(parts: [Stretch], end: Int, points: [Point]) -> Bool {
+pub spec fn cover_steps_before<V: Quantity>(
+  parts: [Stretch],
+  end: Int,
+  points: [Point<V>],
+) -> Bool {
   every position in 0..end {
     if has_step(points, position) {
       any part in parts { part.start <= position < part.end }
@@ -225,33 +260,43 @@ pub spec fn cover_steps_before(parts: [Stretch], end: Int, points: [Point]) -> B
   }
 }
 
-spec fn are_advances_from(
+spec fn are_advances_from<V: Quantity>(
   onward: [Advance?],
   first: Int,
   direction: Direction,
-  points: [Point],
+  points: [Point<V>],
 ) -> Bool {
   onward.size == points.size and every start, next in onward {
     if start >= first { is_advance(next, start, direction, points) }
   }
 }
 
-spec fn is_advance(next: Advance?, start: Int, direction: Direction, points: [Point]) -> Bool {
+spec fn is_advance<V: Quantity>(
+  next: Advance?,
+  start: Int,
+  direction: Direction,
+  points: [Point<V>],
+) -> Bool {
   advance = next else return not takes_step(points, start, direction)
   has_no_gap(points, start, advance.position)
-    and direction.leads(recorded_at(points, start), recorded_at(points, advance.position))
+    and goes(points, start, advance.position, direction)
     and advance.passes_setback(start, direction, points)
 }
 
 // Each point on the way has a value, which is no further on than the start, and no worse than
 // worst.
-spec fn Advance.passes_setback(self, start: Int, direction: Direction, points: [Point]) -> Bool {
+spec fn Advance.passes_setback<V: Quantity>(
+  self,
+  start: Int,
+  direction: Direction,
+  points: [Point<V>],
+) -> Bool {
   0 <= start
     and @position <= points.size
-    and @worst.is_finite()
+    and start <= @worst < @position
     and every position in start..@position {
       points[position].value is not none
-        and not direction.leads(recorded_at(points, start), recorded_at(points, position))
-        and not direction.leads(recorded_at(points, position), @worst)
+        and not goes(points, start, position, direction)
+        and not goes(points, position, @worst, direction)
     }
 }

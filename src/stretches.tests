@@ -58,11 +58,11 @@ test "leaping finds the same advances as a plain search" (drawn: List<u8>, is_ri
 
 fn plain_advance(values: [F64?], start: Int, sign: F64) -> Advance? {
   origin = try values[start]
-  var worst = origin
+  var worst = start
   for position in start + 1..values.size {
     value = try values[position]
     if value * sign > origin * sign { return Advance { position, worst } }
-    if value * sign < worst * sign { worst = value }
+    if value * sign < (try values[worst]) * sign { worst = position }
   }
 
   none
