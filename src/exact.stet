@@ -26,6 +26,12 @@ pub fn Exact.of(value: F64) -> Exact {
 
 pub fn Exact.whole(number: Int) -> Exact { Exact { digits: Integer.from_int(number), places: 0 } }
 
+pub fn Exact.sum(numbers: [Exact]) -> Exact {
+  var total = Exact.whole(0)
+  for number in numbers { total = total.plus(number) }
+  total
+}
+
 // The number is top() / bottom().
 pub spec fn Exact.top(self) -> Int { @digits.value() }
 

@@ -10,6 +10,19 @@ pub fn monthly(values: [F64?]) -> List<Point> {
   List.filled_by(values.size, at => Point { label: months[at % 12], value: values[at] })
 }
 
+// Each list is a month, whose points are labeled "1 Jan", "2 Jan" and so on.
+pub fn daily(periods: [List<F64?>]) -> List<Point> {
+  var points = List<Point>()
+  for index, values in periods {
+    month = months[index % 12]
+    for day, value in values {
+      points.push(Point { label: "{day + 1} {month}", value, period: month })
+    }
+  }
+
+  points
+}
+
 // Writes each fact's kind and positions.
 pub fn outline(found: [Fact]) -> Text {
   found.map(fact => "{kind_of(fact)} {fact.positions()}").join("; ")

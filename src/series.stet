@@ -25,25 +25,42 @@ pub fn missing_positions<V>(points: [Point<V>]) -> List<Size> {
   positions_where(points, point => point.value is none)
 }
 
+// Whether any two recorded values differ.
+pub fn varies<V: Quantity>(points: [Point<V>]) -> Bool {
+  bounds(points) is some((lowest, highest)) and lowest.is_below(highest)
+}
+
+// The lowest and the highest value, or none if no value was recorded.
+pub fn bounds<V: Quantity>(points: [Point<V>]) -> (V, V)? {
+  claim (result is none) == points.all(point => point.value is none)
+  claim if result is some((low, high)) {
+    (any each in points { identical(each.value, some(low)) })
+      and (any each in points { identical(each.value, some(high)) })
+  }
+
+  claim if all_finite(points) and result is some((low, high)) { lie_between(points, low, high) }
+
+  first = try points.first_where(point => point.value is not none)
+  var highest = try first.value, lowest = highest
+  for position, point in points {
+    invariant any each in points { identical(each.value, some(highest)) }
+    invariant any each in points { identical(each.value, some(lowest)) }
+    invariant if all_finite(points) { lie_between(points[..position], lowest, highest) }
+
+    value = point.value else continue
+    if highest.is_below(value) { highest = value }
+    if value.is_below(lowest) { lowest = value }
+  }
+
+  (lowest, highest)
+}
+
 // Returns none if no value was recorded.
 pub fn extremes(points: [Point]) -> Extremes? {
   claim (result is none) == points.all(point => point.value is none)
   claim if all_finite(points) and result is some(found) { found.is_true_of(points) }
 
-  first = try points.first_where(point => point.value is not none)
-  var highest = try first.value, lowest = highest
-  for position, point in points {
-    invariant if all_finite(points) {
-      (any each in points { each.value == highest })
-        and (any each in points { each.value == lowest })
-        and lie_between(points[..position], lowest, highest)
-    }
-
-    value = point.value else continue
-    if value > highest { highest = value }
-    if value < lowest { lowest = value }
-  }
-
+  (lowest, highest) = try bounds(points)
   Extremes { highest: level_of(points, highest), lowest: level_of(points, lowest) }
 }
 
@@ -111,8 +128,8 @@ pub spec fn Extremes.is_true_of(self, points: [Point]) -> Bool {
     and lie_between(points, @lowest.value, @highest.value)
 }
 
-spec fn lie_between(points: [Point], low: F64, high: F64) -> Bool {
+spec fn lie_between<V: Quantity>(points: [Point<V>], low: V, high: V) -> Bool {
   every point in points {
-    if point.value is some(value) { low <= value <= high }
+    if point.value is some(value) { not value.is_less_than(low) and not high.is_less_than(value) }
   }
 }
