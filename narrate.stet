@@ -6,6 +6,7 @@
 
 pub module
 
+import ./src/average
 import ./src/change
 import ./src/facts
 import ./src/periods
@@ -17,7 +18,7 @@ import ./src/units
 import ./src/wording
 
 // What a caller passes.
-pub type Point = series.Point
+pub type Point = series.Point<F64>
 pub type Unit = units.Unit
 pub type Wording = wording.Wording
 pub type WordingField = wording.WordingField
@@ -27,9 +28,9 @@ pub type Measure = change.Measure
 
 // The data behind a sentence.
 pub type Fact = facts.Fact
-pub type Trend = facts.Trend
+pub type Trend = facts.Trend<F64>
 pub type Stretch = stretches.Stretch
-pub type Change = change.Change
+pub type Change = change.Change<F64>
 pub type Direction = change.Direction
 pub type Strength = change.Strength
 pub type Multiple = change.Multiple
@@ -37,6 +38,9 @@ pub type Percent = change.Percent
 pub type Precision = change.Precision
 pub type Extremes = series.Extremes
 pub type Level = series.Level
+pub type Average = average.Average
+pub type AverageTrend = facts.Trend<Average>
+pub type AverageChange = change.Change<Average>
 
 pub data Options {
   max_sentences: Size = 4,
@@ -80,7 +84,7 @@ pub fn describe(points: [Point], options: Options = Options {}) -> Description f
   claim if succeeds and options.max_sentences > 0 { not result.sentences.is_empty() }
   claim if succeeds { facts.has_no_repeats(result.told_facts()) }
   claim if succeeds and result.sentences.size < options.max_sentences {
-    facts.leave_nothing_out(result.told_facts(), points)
+    facts.leave_nothing_out(result.told_facts(), points, periods.averaged(points))
   }
 
   // However short it is, a paragraph doesn't dwell on part of the series and keep quiet about a
@@ -91,23 +95,26 @@ pub fn describe(points: [Point], options: Options = Options {}) -> Description f
 
   claim if succeeds {
     every sentence in result.sentences {
-      sentence.fact.is_true_of(points)
+      sentence.fact.is_true_of(points, periods.averaged(points))
         and sentence.fact.is_judged_by(options.thresholds)
         and sentence.fact.is_supported_by(sentence.positions, points)
     }
   }
 
   check_input(points, options)
-  ranked = ranking.rank(facts.find(points, options.thresholds), points)
+  averaged = periods.averaged(points)
+  ranked = ranking.rank(facts.find(points, averaged, options.thresholds), points, averaged)
   chosen = ranking.fit(ranked, options.max_sentences)
 
-  prove facts.leave_nothing_out(ranked, points)
+  prove facts.leave_nothing_out(ranked, points, averaged)
+  default_places = sentences.default_places(points, averaged)
   writer = Writer {
     points,
     wording: options.wording,
     unit: options.unit,
     change_unit: options.change_unit,
-    places: sentences.places_for(chosen, options.unit, options.change_unit),
+    places: sentences.places_for(chosen, options.unit, options.change_unit, default_places),
+    default_places,
   }
 
   var told = List<Sentence>()

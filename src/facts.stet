@@ -1,6 +1,9 @@
 // Finds what can be said of a series.
 
+import ./average { Average }
 import ./change { Change, Thresholds }
+import ./periods { Period }
+import ./quantity { Quantity }
 import ./series { Extremes, Level, Point, value_at }
 import ./stretches { Stretch }
 
@@ -15,13 +18,19 @@ pub type Fact =
   | missing(List<Size>)
   // All the positions, when none has a value.
   | no_data(List<Size>)
+  // Where averages are in use, these take the place of `overall` and `stretch`.
+  | overall_of_averages(Trend<Average>)
+  | stretch_of_averages(Trend<Average>)
 
-pub data Trend { stretch: Stretch, change: Change }
+// Between averages, the stretch counts periods and not points.
+pub data Trend<V: Quantity = F64> { stretch: Stretch, change: Change<V> }
 
 // The positions that support a fact, in order.
 pub fn Fact.positions(self) -> List<Size> {
   claim every points: List<Point> {
-    if @is_true_of(points) { @is_supported_by(result, points) }
+    every averaged: List<Period> {
+      if @is_true_of(points, averaged) { @is_supported_by(result, points) }
+    }
   }
 
   match self {
@@ -29,33 +38,35 @@ pub fn Fact.positions(self) -> List<Size> {
     :extremes(extremes) => (extremes.highest.positions + extremes.lowest.positions).sorted()
     :constant(level) => level.positions
     :missing(positions) | :no_data(positions) => positions
+    :overall_of_averages(trend) | :stretch_of_averages(trend) =>
+      positions_between(trend.change.from.start, trend.change.to.end())
   }
 }
 
-pub fn find(points: [Point], thresholds: Thresholds) -> List<Fact> {
+fn positions_between(start: Size, end: Int) -> List<Size> {
+  List.filled_by(end - start, offset => Size(start + offset))
+}
+
+// `averaged` is empty unless averages are in use.
+pub fn find(points: [Point], averaged: [Period], thresholds: Thresholds) -> List<Fact> {
   proved require series.all_finite(points)
 
-  claim every fact in result { fact.is_true_of(points) }
+  claim every fact in result { fact.is_true_of(points, averaged) }
   claim every fact in result { fact.is_judged_by(thresholds) }
   claim not result.is_empty() and has_no_repeats(result)
-  claim leave_nothing_out(result, points)
+  claim leave_nothing_out(result, points, averaged)
 
   missing = series.missing_positions(points)
   extremes = series.extremes(points) else return [:no_data(missing)]
-  parts = stretches.divide(points, thresholds)
-  whole = recorded_span(points)
-
-  var found = parts.map(part => Fact.stretch(trend_over(points, part, thresholds)))
-  prove tell_every_step(found, points)
-  if whole is some(span) and parts.size > 1 {
-    prove parts[0].is_part_of(points) and parts[1].is_part_of(points)
-    proof stretches.a_span_of_two_parts_is_broken(span, parts[0], points)
-    found.push(:overall(trend_over(points, span, thresholds)))
+  var found = if averaged.is_empty() {
+    changes_of_values(points, thresholds)
+  } else {
+    changes_of_averages(points, averaged, thresholds)
   }
 
   if extremes.highest.value > extremes.lowest.value {
     found.push(:extremes(extremes))
-  } else if whole is none {
+  } else if recorded_span(points) is none {
     found.push(:constant(extremes.highest))
   }
 
@@ -63,8 +74,45 @@ pub fn find(points: [Point], thresholds: Thresholds) -> List<Fact> {
   found
 }
 
+fn changes_of_values(points: [Point], thresholds: Thresholds) -> List<Fact> {
+  proved require series.all_finite(points)
+
+  parts = stretches.divide(points, thresholds)
+  var found = parts.map(part => Fact.stretch(trend_over(points, part, thresholds)))
+  if recorded_span(points) is some(span) and parts.size > 1 {
+    prove parts[0].is_part_of(points) and parts[1].is_part_of(points)
+    proof stretches.a_span_of_two_parts_is_broken(span, parts[0], points)
+    found.push(:overall(trend_over(points, span, thresholds)))
+  }
+
+  found
+}
+
+fn changes_of_averages(points: [Point], averaged: [Period], thresholds: Thresholds) -> List<Fact> {
+  parts = stretches.divide(averaged, thresholds)
+  var found = parts.map(part => Fact.stretch_of_averages(trend_over(averaged, part, thresholds)))
+  if averaged_span(points, averaged) is some(span) and parts.size > 1 {
+    found.push(:overall_of_averages(trend_over(averaged, span, thresholds)))
+  }
+
+  found
+}
+
+// From the first average to the last, unless that would pass over a recorded value in a period that
+// has no average.
+pub fn averaged_span(points: [Point], averaged: [Period]) -> Stretch? {
+  span = try recorded_span(averaged)
+  before = points[..value_at(averaged, span.start).start]
+  after = points[value_at(averaged, span.end).end()..]
+  if before.any(point => point.value is not none) or after.any(point => point.value is not none) {
+    return none
+  }
+
+  span
+}
+
 // From the first recorded value to the last, unless they're the same point or a gap parts them.
-pub fn recorded_span(points: [Point]) -> Stretch? {
+pub fn recorded_span<V: Quantity>(points: [Point<V>]) -> Stretch? {
   claim if result is some(span) { is_recorded_span(span, points) and not span.is_unbroken }
 
   start = try points.find_where(point => point.value is not none)
@@ -73,7 +121,11 @@ pub fn recorded_span(points: [Point]) -> Stretch? {
   Stretch { start, end, is_unbroken: false }
 }
 
-fn trend_over(points: [Point], stretch: Stretch, thresholds: Thresholds) -> Trend {
+fn trend_over<V: Quantity>(
+  points: [Point<V>],
+  stretch: Stretch,
+  thresholds: Thresholds,
+) -> Trend<V> {
   proved require series.all_finite(points), series.has_no_gap(points, stretch.start, stretch.end)
 
   claim result.stretch == stretch and result.is_measured_on(points)
@@ -84,16 +136,12 @@ fn trend_over(points: [Point], stretch: Stretch, thresholds: Thresholds) -> Tren
   Trend { stretch, change: Change.between(from, to, thresholds) }
 }
 
-pub spec fn Fact.is_true_of(self, points: [Point]) -> Bool {
+pub spec fn Fact.is_true_of(self, points: [Point], averaged: [Period]) -> Bool {
   opaque
 
   match self {
-    // It's never unbroken, so one that ends where it began has varied in between.
-    :overall(trend) => trend.is_measured_on(points)
-      and is_recorded_span(trend.stretch, points)
-      and trend.stretch.is_true_of(points)
-      and not trend.stretch.is_unbroken
-    :stretch(trend) => trend.is_measured_on(points) and trend.stretch.is_part_of(points)
+    :overall(trend) => trend.is_overall_of(points)
+    :stretch(trend) => trend.is_part_of(points)
     :extremes(extremes) =>
       extremes.is_true_of(points) and extremes.highest.value > extremes.lowest.value
     :constant(level) => level.is_true_of(points)
@@ -101,17 +149,45 @@ pub spec fn Fact.is_true_of(self, points: [Point]) -> Bool {
     :missing(positions) => not positions.is_empty() and series.are_the_gaps(positions, points)
     :no_data(positions) => series.are_the_gaps(positions, points)
       and every point in points { point.value is none }
+    :overall_of_averages(trend) => trend.is_overall_of(averaged)
+      and crosses_no_gap(trend, points)
+      and passes_over_nothing(trend, points)
+    :stretch_of_averages(trend) => trend.is_part_of(averaged) and crosses_no_gap(trend, points)
   }
 }
 
-pub spec fn is_recorded_span(span: Stretch, points: [Point]) -> Bool {
+// It's never unbroken, so one that ends where it began has varied in between.
+spec fn Trend.is_overall_of(self, points: [Point<V>]) -> Bool {
+  @is_measured_on(points)
+    and is_recorded_span(@stretch, points)
+    and @stretch.is_true_of(points)
+    and not @stretch.is_unbroken
+}
+
+spec fn Trend.is_part_of(self, points: [Point<V>]) -> Bool {
+  @is_measured_on(points) and @stretch.is_part_of(points)
+}
+
+// No point is missing from the periods that it spans.
+spec fn crosses_no_gap(trend: Trend<Average>, points: [Point]) -> Bool {
+  series.has_no_gap(points, trend.change.from.start, trend.change.to.end() - 1)
+}
+
+// Every recorded value is in one of the periods that it spans.
+pub spec fn passes_over_nothing(trend: Trend<Average>, points: [Point]) -> Bool {
+  every position, point in points {
+    if point.value is not none { trend.change.from.start <= position < trend.change.to.end() }
+  }
+}
+
+pub spec fn is_recorded_span<V: Quantity>(span: Stretch, points: [Point<V>]) -> Bool {
   series.has_no_gap(points, span.start, span.end) and every position, point in points {
     if point.value is not none { span.start <= position <= span.end }
   }
 }
 
 // It crosses no gap, and its change is between the values at its two ends.
-spec fn Trend.is_measured_on(self, points: [Point]) -> Bool {
+spec fn Trend.is_measured_on(self, points: [Point<V>]) -> Bool {
   series.has_no_gap(points, @stretch.start, @stretch.end)
     and identical(points[@stretch.start].value, some(@change.from))
     and identical(points[@stretch.end].value, some(@change.to))
@@ -122,6 +198,7 @@ spec fn Trend.is_measured_on(self, points: [Point]) -> Bool {
 pub spec fn Fact.is_judged_by(self, thresholds: Thresholds) -> Bool {
   match self {
     :overall(trend) | :stretch(trend) => trend.is_judged_by(thresholds)
+    :overall_of_averages(trend) | :stretch_of_averages(trend) => trend.is_judged_by(thresholds)
     :extremes(_) | :constant(_) | :missing(_) | :no_data(_) => true
   }
 }
@@ -147,6 +224,8 @@ spec fn Fact.is_about(self, position: Int, point: Point) -> Bool {
     :extremes(both) => point.value == both.highest.value or point.value == both.lowest.value
     :constant(_) => point.value is not none
     :missing(_) | :no_data(_) => point.value is none
+    :overall_of_averages(trend) | :stretch_of_averages(trend) =>
+      trend.change.from.start <= position < trend.change.to.end()
   }
 }
 
@@ -159,9 +238,10 @@ pub spec fn has_no_repeats(told: [Fact]) -> Bool {
 // There's only one fact of each kind, apart from stretches that share no step.
 pub spec fn Fact.repeats(self, other: Fact) -> Bool {
   match self {
-    :stretch(this) => other is :stretch(that)
-      and this.stretch.start < that.stretch.end
-      and that.stretch.start < this.stretch.end
+    :stretch(this) => other is :stretch(that) and share_a_step(this.stretch, that.stretch)
+    :stretch_of_averages(this) =>
+      other is :stretch_of_averages(that) and share_a_step(this.stretch, that.stretch)
+    :overall_of_averages(_) => other is :overall_of_averages(_)
     :overall(_) => other is :overall(_)
     :extremes(_) => other is :extremes(_)
     :constant(_) => other is :constant(_)
@@ -170,9 +250,26 @@ pub spec fn Fact.repeats(self, other: Fact) -> Bool {
   }
 }
 
+spec fn share_a_step(this: Stretch, that: Stretch) -> Bool {
+  this.start < that.end and that.start < this.end
+}
+
 // The facts tell of every step, of any missing data, and of the extremes if any values differ.
-pub spec fn leave_nothing_out(told: [Fact], points: [Point]) -> Bool {
-  tell_every_step(told, points) and tell_any_gaps(told, points) and tell_any_extremes(told, points)
+pub spec fn leave_nothing_out(told: [Fact], points: [Point], averaged: [Period]) -> Bool {
+  (if averaged.is_empty() { tell_every_step(told, points) })
+    and tell_every_step_of_averages(told, averaged)
+    and tell_any_gaps(told, points)
+    and tell_any_extremes(told, points)
+}
+
+spec fn tell_every_step_of_averages(told: [Fact], averaged: [Period]) -> Bool {
+  every index in 0..averaged.size {
+    if stretches.has_step(averaged, index) {
+      any fact in told {
+        fact is :stretch_of_averages(trend) and trend.stretch.start <= index < trend.stretch.end
+      }
+    }
+  }
 }
 
 spec fn tell_every_step(told: [Fact], points: [Point]) -> Bool {

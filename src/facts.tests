@@ -1,6 +1,6 @@
 import ./samples { monthly, outline }
 
-fn found_in(values: [F64?]) -> Text { outline(find(monthly(values), Thresholds {})) }
+fn found_in(values: [F64?]) -> Text { outline(find(monthly(values), [], Thresholds {})) }
 
 test "a series that turns has an overall change as well as its stretches" {
   expect found_in([1.0, 3.0, 2.0])

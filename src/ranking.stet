@@ -3,20 +3,22 @@
 import ./change { amount_of }
 import ./exact { Exact }
 import ./facts { Fact, Trend }
+import ./periods { Period }
+import ./quantity { Quantity }
 import ./series { Point }
 import ./stretches { Stretch }
 
 // From the most important to the least.
 type Tier = headline | extremes | caveat | detail | repetition
 
-// The box that a chart of the series would fill.
-data Frame { width: Int, height: Exact, recorded: Stretch? }
+// The box that a chart of the series would fill, or a chart of its averages if they're in use.
+data Frame { width: Int, height: Exact, recorded: Stretch?, is_averaged: Bool }
 
 // Within a tier, the heavier fact wins, and then the one that starts later.
 data Standing { tier: Tier, weight: Exact = Exact.whole(0), start: Size = 0 }
 
 // Sorts the facts of a series, best first.
-pub fn rank(found: [Fact], points: [Point]) -> List<Fact> {
+pub fn rank(found: [Fact], points: [Point], averaged: [Period]) -> List<Fact> {
   claim result.size == found.size
   claim every fact in result {
     any given in found { identical(fact, given) }
@@ -30,7 +32,7 @@ pub fn rank(found: [Fact], points: [Point]) -> List<Fact> {
     }
   }
 
-  frame = Frame.around(points)
+  frame = Frame.around(points, averaged)
   standings = found.map(fact => standing_of(fact, frame))
 
   prove every index, fact in found {
@@ -70,8 +72,9 @@ pub fn fit(ranked: [Fact], room: Size) -> List<Fact> {
 
 fn reading_order(fact: Fact) -> (Int, Int) {
   match fact {
-    :overall(_) | :constant(_) | :no_data(_) => (0, 0)
+    :overall(_) | :overall_of_averages(_) | :constant(_) | :no_data(_) => (0, 0)
     :stretch(trend) => (1, trend.stretch.start)
+    :stretch_of_averages(trend) => (1, trend.stretch.start)
     :extremes(_) => (2, 0)
     :missing(_) => (3, 0)
   }
@@ -85,9 +88,12 @@ fn standing_of(fact: Fact, frame: Frame) -> Standing {
 
   match fact {
     :overall(trend) | :stretch(trend) => standing_of_trend(trend, frame)
+    :overall_of_averages(trend) | :stretch_of_averages(trend) => standing_of_trend(trend, frame)
     :extremes(_) => {
-      // The trend over the whole series names its two ends already.
-      is_told = frame.recorded is some(span) and fact.positions() == [span.start, span.end]
+      // The trend over the whole series names its two ends already, unless it names averages.
+      is_told = not frame.is_averaged
+        and frame.recorded is some(span)
+        and fact.positions() == [span.start, span.end]
       Standing { tier: if is_told { :repetition } else { :extremes } }
     }
     :constant(_) | :no_data(_) => Standing { tier: :headline }
@@ -95,7 +101,7 @@ fn standing_of(fact: Fact, frame: Frame) -> Standing {
   }
 }
 
-fn standing_of_trend(trend: Trend, frame: Frame) -> Standing {
+fn standing_of_trend<V: Quantity>(trend: Trend<V>, frame: Frame) -> Standing {
   width = trend.stretch.steps()
   height = amount_of(trend.change.from, trend.change.to)
 
@@ -118,15 +124,22 @@ fn standing_of_trend(trend: Trend, frame: Frame) -> Standing {
   }
 }
 
-fn Frame.around(points: [Point]) -> Frame {
-  claim if result.recorded is some(span) { facts.is_recorded_span(span, points) }
-
-  height = series.extremes(points).map(both => amount_of(both.lowest.value, both.highest.value))
-  Frame {
-    width: points.size - 1,
-    height: height else Exact.whole(0),
-    recorded: facts.recorded_span(points),
+fn Frame.around(points: [Point], averaged: [Period]) -> Frame {
+  claim if averaged.is_empty() and result.recorded is some(span) {
+    facts.is_recorded_span(span, points)
   }
+
+  if averaged.is_empty() {
+    recorded = facts.recorded_span(points)
+    Frame { width: points.size - 1, height: range_of(points), recorded, is_averaged: false }
+  } else {
+    recorded = facts.averaged_span(points, averaged)
+    Frame { width: averaged.size - 1, height: range_of(averaged), recorded, is_averaged: true }
+  }
+}
+
+fn range_of<V: Quantity>(points: [Point<V>]) -> Exact {
+  series.bounds(points).map(((lowest, highest)) => amount_of(lowest, highest)) else Exact.whole(0)
 }
 
 fn Standing.outweighs(self, other: Standing) -> Bool {

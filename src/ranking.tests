@@ -2,7 +2,7 @@ import ./samples { monthly, outline }
 
 fn ranked(values: [F64?]) -> List<Fact> {
   points = monthly(values)
-  rank(facts.find(points, change.Thresholds {}), points)
+  rank(facts.find(points, [], change.Thresholds {}), points, [])
 }
 
 test "the overall change leads if it covers at least half of the range" {

@@ -36,5 +36,7 @@ fn kind_of(fact: Fact) -> Text {
     :constant(_) => "constant"
     :missing(_) => "missing"
     :no_data(_) => "no_data"
+    :overall_of_averages(_) => "overall_of_averages"
+    :stretch_of_averages(_) => "stretch_of_averages"
   }
 }

@@ -1,11 +1,15 @@
 // Puts each fact into English. Nothing here decides what's true.
 
-import ./change { Change, Multiple, Percent, amount_of }
+import ./average { Average }
+import ./change { Change, Direction, Multiple, Percent, amount_of }
 import ./exact { Exact }
 import ./facts { Fact, Trend }
+import ./periods { Period }
+import ./quantity { Quantity }
 import ./series { Extremes, Level, Point }
+import ./stretches { Stretch }
 import ./units { Unit }
-import ./wording { Wording, capitalized, list_points, list_runs, with_period }
+import ./wording { Wording, capitalized, list_points, list_runs, with_period, with_preposition }
 
 pub data Writer {
   points: [Point],
@@ -14,47 +18,61 @@ pub data Writer {
   change_unit: Unit?,
   // What every value in the paragraph is rounded to, which may be more than the unit asks for.
   places: Size?,
+  // What a `change_unit` with no places of its own asks for.
+  default_places: Size?,
 }
 
 // What a sentence calls the series, as its first words or after others.
 data Subject { opening: Text, inner: Text }
 
+// The places that a unit with none counts as asking for. An average's digits may never end, so it
+// takes them from the recorded values.
+pub fn default_places(points: [Point], averaged: [Period]) -> Size? {
+  if averaged.is_empty() { return none }
+  points.filter_map(point => point.value.map(value => Exact.of(value).places)).max()
+}
+
 // The places for a paragraph that tells these facts.
-pub fn places_for(told: [Fact], unit: Unit, change_unit: Unit?) -> Size? {
-  fewest = try unit.places
-  var multiples = List<(Exact, Exact)>()
+pub fn places_for(told: [Fact], unit: Unit, change_unit: Unit?, by_default: Size?) -> Size? {
+  fewest = try unit.places_or(by_default)
+  var values = List<F64>(), averages = List<Exact>(), multiples = List<(Exact, Exact)>()
   for fact in told {
-    if fact is :overall(trend) | :stretch(trend)
-        and multiple_told(trend.change, change_unit) is not none {
-      multiples.push((Exact.of(trend.change.from), Exact.of(trend.change.to)))
+    match fact {
+      :overall(trend) | :stretch(trend) => {
+        values.extend([trend.change.from, trend.change.to])
+        if ends_of_multiple(trend.change, change_unit) is some(ends) { multiples.push(ends) }
+      }
+      :overall_of_averages(trend) | :stretch_of_averages(trend) => {
+        averages.extend([trend.change.from.exact(), trend.change.to.exact()])
+        if ends_of_multiple(trend.change, change_unit) is some(ends) { multiples.push(ends) }
+      }
+      :extremes(extremes) => values.extend([extremes.highest.value, extremes.lowest.value])
+      :constant(level) => values.push(level.value)
+      :missing(_) | :no_data(_) => {}
     }
   }
 
-  units.places_for(told.flat_map(values_shown), [], multiples, fewest)
+  units.places_for(values, averages, multiples, fewest)
 }
 
-fn multiple_told(change: Change, change_unit: Unit?) -> Multiple? {
+fn ends_of_multiple<V: Quantity>(change: Change<V>, change_unit: Unit?) -> (Exact, Exact)? {
+  multiple_told(change, change_unit).map(_ => (change.from.exact(), change.to.exact()))
+}
+
+fn multiple_told<V: Quantity>(change: Change<V>, change_unit: Unit?) -> Multiple? {
   if change_unit is none { change.multiple } else { none }
-}
-
-fn values_shown(fact: Fact) -> List<F64> {
-  match fact {
-    :overall(trend) | :stretch(trend) => [trend.change.from, trend.change.to]
-    :extremes(extremes) => [extremes.highest.value, extremes.lowest.value]
-    :constant(level) => [level.value]
-    :missing(_) | :no_data(_) => []
-  }
 }
 
 // `earlier` has the facts that the paragraph has told so far.
 pub fn Writer.sentence(self, fact: Fact, earlier: [Fact]) -> Text {
   subject = if earlier.is_empty() { @named_subject() } else { @pronoun() }
   with_period(match fact {
-    :overall(trend) => @overall(subject, trend)
-    :stretch(trend) => {
-      then = if continues(trend, earlier) { " then" } else { "" }
-      @stretch("{subject.opening}{then}", trend)
-    }
+    :overall(trend) => overall(subject, trend.change.direction, @predicate(trend))
+    :overall_of_averages(trend) =>
+      overall(subject, trend.change.direction, @predicate_of_averages(trend))
+    :stretch(trend) => stretch(subject, trend.stretch, @predicate(trend), earlier)
+    :stretch_of_averages(trend) =>
+      stretch(subject, trend.stretch, @predicate_of_averages(trend), earlier)
     :extremes(extremes) => @extremes(subject, extremes)
     :constant(level) => @constant(subject.opening, level)
     :missing(positions) =>
@@ -73,35 +91,55 @@ fn Writer.pronoun(self) -> Subject {
   Subject { opening: "It", inner: "it" }
 }
 
+fn overall(subject: Subject, direction: Direction, predicate: Str) -> Text {
+  start = if direction == :flat { subject.opening } else { "Overall, {subject.inner}" }
+  "{start} {predicate}"
+}
+
+fn stretch(subject: Subject, part: Stretch, predicate: Str, earlier: [Fact]) -> Text {
+  then = if continues(part, earlier) { " then" } else { "" }
+  caveat = if part.is_unbroken { "" } else { ", though not at every step" }
+  "{subject.opening}{then} {predicate}{caveat}"
+}
+
 // "Then" would hide a gap, or a stretch that was left out, so it only joins stretches that touch.
-fn continues(trend: Trend, earlier: [Fact]) -> Bool {
-  earlier.last() is some(:stretch(previous)) and previous.stretch.end == trend.stretch.start
-}
-
-fn Writer.overall(self, subject: Subject, trend: Trend) -> Text {
-  if trend.change.direction != :flat { return "Overall, {subject.inner} {@movement(trend)}" }
-  ends = "{@when(trend.stretch.start)} and again {@when(trend.stretch.end)}"
-  "{subject.opening} stood at {@value(trend.change.from)} {ends}, but varied in between"
-}
-
-fn Writer.stretch(self, subject: Str, trend: Trend) -> Text {
-  if trend.change.direction == :flat {
-    span = "from {@points[trend.stretch.start].label} to {@points[trend.stretch.end].label}"
-    return "{subject} {@wording.held_steady} at {@value(trend.change.from)} {span}"
+fn continues(part: Stretch, earlier: [Fact]) -> Bool {
+  match earlier.last() {
+    some(:stretch(previous)) => previous.stretch.end == part.start
+    some(:stretch_of_averages(previous)) => previous.stretch.end == part.start
+    else => false
   }
-
-  caveat = if trend.stretch.is_unbroken { "" } else { ", though not at every step" }
-  "{subject} {@movement(trend)}{caveat}"
 }
 
-fn Writer.movement(self, trend: Trend) -> Text {
-  (from, to) = (@value(trend.change.from), @value(trend.change.to))
-  span = "from {from} {@when(trend.stretch.start)} to {to} {@when(trend.stretch.end)}"
-  "{@verb_phrase(trend.change)} {span}"
+// What the series did from one end of a trend to the other.
+fn Writer.predicate(self, trend: Trend) -> Text {
+  (start, end) = (trend.stretch.start, trend.stretch.end)
+  from = @value(trend.change.from)
+  if trend.change.direction != :flat {
+    to = @value(trend.change.to)
+    "{@verb_phrase(trend.change)} from {from} {@when(start)} to {to} {@when(end)}"
+  } else if trend.stretch.is_unbroken {
+    "{@wording.held_steady} at {from} from {@points[start].label} to {@points[end].label}"
+  } else {
+    "stood at {from} {@when(start)} and again {@when(end)}, but varied in between"
+  }
+}
+
+// Equal averages may hide variation, so they're never said to hold steady.
+fn Writer.predicate_of_averages(self, trend: Trend<Average>) -> Text {
+  (from, to) = (trend.change.from, trend.change.to)
+  if trend.change.direction != :flat {
+    span = "from an average of {@average(from)} to an average of {@average(to)}"
+    "{@verb_phrase(trend.change)} {span}"
+  } else if trend.stretch.is_unbroken {
+    "averaged {@value(from)} in each period from {from.period} to {to.period}"
+  } else {
+    "averaged {@average(from)} and again {@during(to.period)}, but varied in between"
+  }
 }
 
 // As in "doubled", "rose by 10%" or "fell sharply, by 30%,".
-fn Writer.verb_phrase(self, change: Change) -> Text {
+fn Writer.verb_phrase<V: Quantity>(self, change: Change<V>) -> Text {
   if multiple_told(change, @change_unit) is some(multiple) { return multiple.name }
   verb = if change.direction == :rise { @wording.rose } else { @wording.fell }
   adverb: Text = match change.strength {
@@ -118,9 +156,9 @@ fn Writer.verb_phrase(self, change: Change) -> Text {
 
 // With no percentage, the series' own unit isn't used in its place. If that's "%", then "rose by 5%
 // from 0%" would read as a percentage of zero.
-fn Writer.size_of(self, change: Change) -> Text? {
+fn Writer.size_of<V: Quantity>(self, change: Change<V>) -> Text? {
   if @change_unit is some(unit) {
-    return units.write_amount(amount_of(change.from, change.to), unit)
+    return units.write_amount(amount_of(change.from, change.to), unit, @default_places)
   }
 
   percent_text(try change.percent)
@@ -154,11 +192,15 @@ fn Writer.constant(self, subject: Str, level: Level) -> Text {
   "{subject} stood at {@value(level.value)} {@when_each(level.positions)}, the only recorded {noun}"
 }
 
-fn Writer.value(self, value: F64) -> Text { units.write(Exact.of(value), @places, @unit) }
+fn Writer.value(self, value: any Quantity) -> Text { units.write(value.exact(), @places, @unit) }
+
+// As in "20 in Jan".
+fn Writer.average(self, mean: Average) -> Text { "{@value(mean)} {@during(mean.period)}" }
+
+fn Writer.during(self, names: Str) -> Text { with_preposition(@wording.period_preposition, names) }
 
 fn Writer.when(self, position: Size) -> Text { @when_each([position]) }
 
 fn Writer.when_each(self, positions: [Size]) -> Text {
-  labels = list_points(positions, @points, @wording.max_labels)
-  if @wording.preposition.is_blank() { labels } else { "{@wording.preposition} {labels}" }
+  with_preposition(@wording.preposition, list_points(positions, @points, @wording.max_labels))
 }

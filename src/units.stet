@@ -8,7 +8,8 @@ pub data Unit {
   suffix: Text = "",
   // Replaces the suffix after the number 1, as in " visit".
   singular_suffix: Text? = none,
-  // The fewest decimal places to round to. With none, a number has all of its digits.
+  // The fewest decimal places to round to. With none, a number has all of its digits, unless
+  // averages are in use. Then it's as many as the recorded value that has the most.
   places: u8? = none,
 }
 
@@ -16,12 +17,16 @@ pub data Unit {
 // that they differ.
 data Pair { smaller: Exact, larger: Exact, must_keep_ratio: Bool = false }
 
+internal fn Unit.places_or(self, default_places: Size?) -> Size? {
+  if @places is some(places) { Size(places) } else { default_places }
+}
+
 // Writes the size of a change, with enough places that it doesn't look like zero.
-pub fn write_amount(amount: Exact, unit: Unit) -> Text {
-  asked = unit.places else return write(amount, none, unit)
+pub fn write_amount(amount: Exact, unit: Unit, default_places: Size? = none) -> Text {
+  asked = unit.places_or(default_places) else return write(amount, none, unit)
 
   // This spares a tiny amount hundreds of tries that would all round it to zero.
-  fewest: Size = max(Int(asked), amount.leading_zeros())
+  fewest: Size = max(asked, amount.leading_zeros())
   pair = Pair { smaller: Exact.whole(0), larger: amount }
   write(amount, fewest_clear_places([pair], fewest), unit)
 }

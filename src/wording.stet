@@ -21,6 +21,8 @@ pub data Wording {
   sharply: Text = "sharply",
   // Goes before a label, as in "in May", "on Monday" or "at noon". For "today", leave it blank.
   preposition: Text = "in",
+  // Goes before a period's name, and may be blank too.
+  period_preposition: Text = "in",
   // How many ties or gaps a sentence names before it counts the rest.
   max_labels: LabelCount = 3,
 }
@@ -62,6 +64,10 @@ fn list_with_others(take names: List<Text>, others: Int) -> Text {
   if others > 0 { names.push(others.with_noun("other point", "other points")) }
   last = names.pop() else panic("a list names at least one point")
   if names.is_empty() { last } else { "{names.join(", ")} and {last}" }
+}
+
+pub fn with_preposition(preposition: Str, names: Str) -> Text {
+  if preposition.is_blank() { names } else { "{preposition} {names}" }
 }
 
 // A first word that has a capital already, such as "pH" or "iPhone", is left as it's spelled.

@@ -33,11 +33,17 @@ expect_refused '_ = narrate.Change.between(F64.nan(), 1.0, narrate.Thresholds {}
   'between.*internal'
 expect_refused "$with_trend { _ = narrate.Change { ..trend.change, to: 0.0 } }" private-field
 
+with_average='if narrate.describe([]).sentences[0].fact is :stretch_of_averages(trend)'
+expect_accepted "$with_average { Console.print(trend.change.from.total()) }"
+expect_refused "$with_average { _ = narrate.Average { ..trend.change.to, count: 1 } }" private-field
+expect_refused '_ = narrate.Average.of([], 0, 1, "May")' 'of.*internal'
+
 # A type's alias exports its pub methods too, so it's easy to offer one by mistake. Of these, only
 # describe makes facts. The rest just read what they're given.
 offered=$(stet doc narrate.stet --quiet | sed -n 's/^pub fn \([A-Za-z0-9_.]*\).*/\1/p')
 echo "$offered" | LC_ALL=C sort > "$folder/offered"
 diff - "$folder/offered" <<END
+Average.total
 Description.text
 Fact.positions
 Stretch.positions

@@ -93,6 +93,7 @@ fn values_behind(sentence: Sentence) -> List<F64> {
     :extremes(both) => [both.highest.value, both.lowest.value]
     :constant(level) => [level.value]
     :missing(_) | :no_data(_) => []
+    :overall_of_averages(_) | :stretch_of_averages(_) => panic("these points have no periods")
   }
 }
 

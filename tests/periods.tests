@@ -1,5 +1,20 @@
 // Describes series whose points name their periods.
-import narrate { Options, Point, Problem, Wording }
+import narrate { Options, Point, Problem, Thresholds, Unit, Wording }
+import ../src/samples { daily }
+
+const usual = Options { wording: Wording { preposition: "on" } }
+
+fn paragraph(periods: [List<F64?>], options: Options = usual) -> Text {
+  narrate.describe(daily(periods), options).text()
+}
+
+fn headline(periods: [List<F64?>], options: Options = usual) -> Text {
+  paragraph(periods, Options { ..options, max_sentences: 1 })
+}
+
+fn positions(periods: [List<F64?>]) -> List<List<Size>> {
+  narrate.describe(daily(periods)).sentences.map(sentence => sentence.positions)
+}
 
 fn in_periods(names: [Text?]) -> List<Point> {
   names.map(period => Point { label: "then", value: 1.0, period })
@@ -19,4 +34,62 @@ test "any other problem comes before a blank period" {
   expect narrate.describe(points, no_subject) fails :blank_wording(:subject)
   expect narrate.describe(points + [Point { label: "", value: 1.0 }]) fails :blank_label(3)
   expect narrate.describe(points + [Point { label: "now", value: F64.nan() }]) fails :not_finite(3)
+}
+
+test "changes are between averages, and extremes are those of single points" {
+  periods: List<List<F64?>> = [[10.0, 30.0], [50.0, 20.0, 35.0], [70.0, 30.0]]
+  expect paragraph(periods)
+    == "The value rose sharply, by 150%, from an average of 20 in Jan to an average of 50 in Mar. "
+      + "It was highest on 1 Mar, at 70, and lowest on 1 Jan, at 10."
+  expect positions(periods) == [[0, 1, 2, 3, 4, 5, 6], [0, 5]]
+}
+
+test "a multiple of averages is exact, and its figures bear it out" {
+  expect headline([[1.0, 0.0, 0.0], [1.0, 1.0, 0.0]])
+    == "The value doubled from an average of about 0.33 in Jan to an average of about 0.67 in Feb."
+  expect headline([[0.1, 0.2, 0.3], [0.5, 0.7]])
+    == "The value tripled from an average of 0.2 in Jan to an average of 0.6 in Feb."
+}
+
+test "a change doesn't lead if it passes over values in a period with no average" {
+  expect headline([[10.0, 20.0], [25.0, 35.0], [5.0, none]])
+    == "Among the recorded values, the value was highest on 2 Feb, at 35, "
+      + "and lowest on 1 Mar, at 5."
+  expect headline([[10.0, 20.0], [25.0, 35.0], [none, none]])
+    == "The value doubled from an average of 15 in Jan to an average of 30 in Feb."
+}
+
+test "equal averages aren't called steady" {
+  periods: List<List<F64?>> = [[10.0, 30.0], [25.0, 15.0], [40.0, 60.0], [22.0, 18.0]]
+  expect paragraph(periods, Options { ..usual, max_sentences: 5 })
+    == "The value averaged 20 in Jan and again in Apr, but varied in between. "
+      + "It averaged 20 in each period from Jan to Feb. "
+      + "It then rose sharply, by 150%, from an average of 20 in Feb to an average of 50 in Mar. "
+      + "It then fell sharply, by 60%, from an average of 50 in Mar to an average of 20 in Apr. "
+      + "It was highest on 2 Mar, at 60, and lowest on 1 Jan, at 10."
+}
+
+test "a unit with no places takes them from the recorded values" {
+  periods: List<List<F64?>> = [[-3.5, 1.5], [6.0, 9.5, 8.0]]
+  options = Options {
+    ..usual,
+    thresholds: Thresholds { slight_below: 2.0, sharp_from: 8.0, measure: :amount },
+    unit: Unit { suffix: "°C" },
+    change_unit: Unit { suffix: " degrees" },
+  }
+
+  expect paragraph(periods, options)
+    == "The value rose sharply, by about 8.8 degrees, "
+      + "from an average of -1.0°C in Jan to an average of about 7.8°C in Feb. "
+      + "It was highest on 2 Feb, at 9.5°C, and lowest on 1 Jan, at -3.5°C."
+  expect headline(periods)
+    == "The value rose from an average of -1.0 in Jan to an average of about 7.8 in Feb."
+}
+
+test "the recorded values may ask for more places than a unit can" {
+  expect headline([[1e-300], [1.0]]).ends_with(" to an average of 1.{"0".repeat(300)} in Feb.")
+}
+
+test "periods change nothing if no two recorded values differ" {
+  expect paragraph([[5.0, 5.0], [5.0, 5.0]]) == "The value held steady at 5 from 1 Jan to 2 Feb."
 }
