@@ -21,6 +21,8 @@ pub type Fact =
   // Where averages are in use, these take the place of `overall` and `stretch`.
   | overall_of_averages(Trend<Average>)
   | stretch_of_averages(Trend<Average>)
+  // All the averages, when they're the same and no one stretch says so.
+  | equal_averages(List<Average>)
 
 // Between averages, the stretch counts periods and not points.
 pub data Trend<V: Quantity = F64> { stretch: Stretch, change: Change<V> }
@@ -40,6 +42,8 @@ pub fn Fact.positions(self) -> List<Size> {
     :missing(positions) | :no_data(positions) => positions
     :overall_of_averages(trend) | :stretch_of_averages(trend) =>
       positions_between(trend.change.from.start, trend.change.to.end())
+    :equal_averages(averages) =>
+      averages.flat_map(mean => positions_between(mean.start, mean.end()))
   }
 }
 
@@ -93,6 +97,11 @@ fn changes_of_averages(points: [Point], averaged: [Period], thresholds: Threshol
   var found = parts.map(part => Fact.stretch_of_averages(trend_over(averaged, part, thresholds)))
   if averaged_span(points, averaged) is some(span) and parts.size > 1 {
     found.push(:overall_of_averages(trend_over(averaged, span, thresholds)))
+  }
+
+  if not series.varies(averaged) and recorded_span(averaged) is none {
+    averages = averaged.filter_map(period => period.value)
+    if not averages.is_empty() { found.push(:equal_averages(averages)) }
   }
 
   found
@@ -153,6 +162,11 @@ pub spec fn Fact.is_true_of(self, points: [Point], averaged: [Period]) -> Bool {
       and crosses_no_gap(trend, points)
       and passes_over_nothing(trend, points)
     :stretch_of_averages(trend) => trend.is_part_of(averaged) and crosses_no_gap(trend, points)
+    :equal_averages(averages) => not averages.is_empty()
+      and identical(averages, averaged.filter_map(period => period.value))
+      and every first in averages {
+        every second in averages { not first.is_less_than(second) }
+      }
   }
 }
 
@@ -199,7 +213,7 @@ pub spec fn Fact.is_judged_by(self, thresholds: Thresholds) -> Bool {
   match self {
     :overall(trend) | :stretch(trend) => trend.is_judged_by(thresholds)
     :overall_of_averages(trend) | :stretch_of_averages(trend) => trend.is_judged_by(thresholds)
-    :extremes(_) | :constant(_) | :missing(_) | :no_data(_) => true
+    :extremes(_) | :constant(_) | :equal_averages(_) | :missing(_) | :no_data(_) => true
   }
 }
 
@@ -226,6 +240,7 @@ spec fn Fact.is_about(self, position: Int, point: Point) -> Bool {
     :missing(_) | :no_data(_) => point.value is none
     :overall_of_averages(trend) | :stretch_of_averages(trend) =>
       trend.change.from.start <= position < trend.change.to.end()
+    :equal_averages(averages) => any mean in averages { mean.start <= position < mean.end() }
   }
 }
 
@@ -245,6 +260,7 @@ pub spec fn Fact.repeats(self, other: Fact) -> Bool {
     :overall(_) => other is :overall(_)
     :extremes(_) => other is :extremes(_)
     :constant(_) => other is :constant(_)
+    :equal_averages(_) => other is :equal_averages(_)
     :missing(_) => other is :missing(_)
     :no_data(_) => other is :no_data(_)
   }

@@ -72,7 +72,8 @@ pub fn fit(ranked: [Fact], room: Size) -> List<Fact> {
 
 fn reading_order(fact: Fact) -> (Int, Int) {
   match fact {
-    :overall(_) | :overall_of_averages(_) | :constant(_) | :no_data(_) => (0, 0)
+    :overall(_) | :overall_of_averages(_) | :constant(_) | :equal_averages(_) | :no_data(_) =>
+      (0, 0)
     :stretch(trend) => (1, trend.stretch.start)
     :stretch_of_averages(trend) => (1, trend.stretch.start)
     :extremes(_) => (2, 0)
@@ -96,7 +97,7 @@ fn standing_of(fact: Fact, frame: Frame) -> Standing {
         and fact.positions() == [span.start, span.end]
       Standing { tier: if is_told { :repetition } else { :extremes } }
     }
-    :constant(_) | :no_data(_) => Standing { tier: :headline }
+    :constant(_) | :equal_averages(_) | :no_data(_) => Standing { tier: :headline }
     :missing(_) => Standing { tier: :caveat }
   }
 }

@@ -38,5 +38,6 @@ fn kind_of(fact: Fact) -> Text {
     :no_data(_) => "no_data"
     :overall_of_averages(_) => "overall_of_averages"
     :stretch_of_averages(_) => "stretch_of_averages"
+    :equal_averages(_) => "equal_averages"
   }
 }

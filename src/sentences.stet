@@ -9,7 +9,9 @@ import ./quantity { Quantity }
 import ./series { Extremes, Level, Point }
 import ./stretches { Stretch }
 import ./units { Unit }
-import ./wording { Wording, capitalized, list_points, list_runs, with_period, with_preposition }
+import ./wording {
+  Wording, capitalized, list_averaged, list_points, list_runs, with_period, with_preposition,
+}
 
 pub data Writer {
   points: [Point],
@@ -48,6 +50,7 @@ pub fn places_for(told: [Fact], unit: Unit, change_unit: Unit?, by_default: Size
       }
       :extremes(extremes) => values.extend([extremes.highest.value, extremes.lowest.value])
       :constant(level) => values.push(level.value)
+      :equal_averages(all) => averages.push(all[0].exact())
       :missing(_) | :no_data(_) => {}
     }
   }
@@ -75,6 +78,7 @@ pub fn Writer.sentence(self, fact: Fact, earlier: [Fact]) -> Text {
       stretch(subject, trend.stretch, @predicate_of_averages(trend), earlier)
     :extremes(extremes) => @extremes(subject, extremes)
     :constant(level) => @constant(subject.opening, level)
+    :equal_averages(averages) => @equal_averages(subject.opening, averages)
     :missing(positions) =>
       "Data is missing for {list_runs(positions, @points, @wording.max_labels)}"
     :no_data(_) => "There is no data for {@wording.subject}"
@@ -190,6 +194,11 @@ fn Writer.extreme(self, level: Level) -> Text {
 fn Writer.constant(self, subject: Str, level: Level) -> Text {
   noun = if level.positions.size > 1 { "values" } else { "value" }
   "{subject} stood at {@value(level.value)} {@when_each(level.positions)}, the only recorded {noun}"
+}
+
+fn Writer.equal_averages(self, subject: Str, averages: [Average]) -> Text {
+  names = list_averaged(averages, @wording.max_labels)
+  "{subject} averaged {@value(averages[0])} {@during(names)}"
 }
 
 fn Writer.value(self, value: any Quantity) -> Text { units.write(value.exact(), @places, @unit) }

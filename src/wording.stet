@@ -1,6 +1,7 @@
 // The user's choice of words, and the grammar around them.
 
 import unicode
+import ./average { Average }
 import ./series { Point }
 
 pub type LabelCount = Int where it >= 1
@@ -23,7 +24,7 @@ pub data Wording {
   preposition: Text = "in",
   // Goes before a period's name, and may be blank too.
   period_preposition: Text = "in",
-  // How many ties or gaps a sentence names before it counts the rest.
+  // How many ties, gaps or periods a sentence names before it counts the rest.
   max_labels: LabelCount = 3,
 }
 
@@ -42,10 +43,19 @@ pub fn first_blank(words: Wording) -> WordingField? {
 // Names the positions, as in "May, July and 2 other points".
 pub fn list_points(positions: [Size], points: [Point], most: LabelCount) -> Text {
   named = positions.first_items(most)
-  list_with_others(named.map(position => points[position].label), positions.size - named.size)
+  list_with_others(
+    named.map(position => points[position].label),
+    positions.size - named.size,
+    "point",
+  )
 }
 
-// The same, but neighbors are named together, as in "May and July to October".
+pub fn list_averaged(averages: [Average], most: LabelCount) -> Text {
+  named = averages.first_items(most)
+  list_with_others(named.map(mean => mean.period), averages.size - named.size, "period")
+}
+
+// Neighbors are named together, as in "May and July to October".
 pub fn list_runs(positions: [Size], points: [Point], most: LabelCount) -> Text {
   var names = List<Text>(), next: Size = 0
   while next < positions.size and names.size < most {
@@ -57,11 +67,14 @@ pub fn list_runs(positions: [Size], points: [Point], most: LabelCount) -> Text {
     names.push(if first == last { label } else { "{label} to {points[last].label}" })
   }
 
-  list_with_others(names, positions.size - next)
+  list_with_others(names, positions.size - next, "point")
 }
 
-fn list_with_others(take names: List<Text>, others: Int) -> Text {
-  if others > 0 { names.push(others.with_noun("other point", "other points")) }
+fn list_with_others(take names: List<Text>, others: Int, noun: Str) -> Text {
+  if others > 0 {
+    names.push(others.with_noun("other {noun}", "other {noun}s"))
+  }
+
   last = names.pop() else panic("a list names at least one point")
   if names.is_empty() { last } else { "{names.join(", ")} and {last}" }
 }

@@ -105,7 +105,7 @@ fn span(first: Int, last: Int) -> List<Int> {
 fn told_by(sentence: Sentence) -> Told {
   kind: Kind = match sentence.fact {
     :overall(_) | :overall_of_averages(_) => :overall
-    :constant(_) => :constant
+    :constant(_) | :equal_averages(_) => :constant
     :no_data(_) => :no_data
     :stretch(_) | :stretch_of_averages(_) => :stretch
     :extremes(_) => :extremes

@@ -93,7 +93,8 @@ fn values_behind(sentence: Sentence) -> List<F64> {
     :extremes(both) => [both.highest.value, both.lowest.value]
     :constant(level) => [level.value]
     :missing(_) | :no_data(_) => []
-    :overall_of_averages(_) | :stretch_of_averages(_) => panic("these points have no periods")
+    :overall_of_averages(_) | :stretch_of_averages(_) | :equal_averages(_) =>
+      panic("these points have no periods")
   }
 }
 

@@ -93,3 +93,24 @@ test "the recorded values may ask for more places than a unit can" {
 test "periods change nothing if no two recorded values differ" {
   expect paragraph([[5.0, 5.0], [5.0, 5.0]]) == "The value held steady at 5 from 1 Jan to 2 Feb."
 }
+
+test "a single period's average is told first, with the data behind it" {
+  described = narrate.describe(daily([[4.0, 5.0, 7.0]]), usual)
+  expect described.text()
+    == "The value averaged about 5 in Jan. It was highest on 3 Jan, at 7, and lowest on 1 Jan, at 4."
+  expect described.sentences[0].fact is :equal_averages([mean])
+    and mean.period == "Jan"
+    and mean.total() == "16"
+    and mean.count == 3
+}
+
+test "equal averages that a gap parts are listed, and the rest are counted" {
+  parted: List<List<F64?>> = [[10.0, 30.0], [99.0, none], [20.0]]
+  expect headline(parted) == "The value averaged 20 in Jan and Mar."
+
+  terse = Options { wording: Wording { max_labels: 2, period_preposition: "during" } }
+  expect headline(parted + [[20.0]], terse)
+    == "The value averaged 20 during Jan, Mar and 1 other period."
+  expect headline(parted + [[20.0], [20.0]], terse).ends_with(" Jan, Mar and 2 other periods.")
+  expect positions(parted + [[20.0], [20.0]])[0] == [0, 1, 4, 5, 6]
+}
