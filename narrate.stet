@@ -110,6 +110,7 @@ pub fn describe(points: [Point], options: Options = Options {}) -> Description f
   default_places = sentences.default_places(points, averaged)
   writer = Writer {
     points,
+    averaged,
     wording: options.wording,
     unit: options.unit,
     change_unit: options.change_unit,

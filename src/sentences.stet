@@ -15,6 +15,7 @@ import ./wording {
 
 pub data Writer {
   points: [Point],
+  averaged: [Period],
   wording: Wording,
   unit: Unit,
   change_unit: Unit?,
@@ -79,8 +80,7 @@ pub fn Writer.sentence(self, fact: Fact, earlier: [Fact]) -> Text {
     :extremes(extremes) => @extremes(subject, extremes)
     :constant(level) => @constant(subject.opening, level)
     :equal_averages(averages) => @equal_averages(subject.opening, averages)
-    :missing(positions) =>
-      "Data is missing for {list_runs(positions, @points, @wording.max_labels)}"
+    :missing(positions) => @missing(positions)
     :no_data(_) => "There is no data for {@wording.subject}"
   })
 }
@@ -199,6 +199,13 @@ fn Writer.constant(self, subject: Str, level: Level) -> Text {
 fn Writer.equal_averages(self, subject: Str, averages: [Average]) -> Text {
   names = list_averaged(averages, @wording.max_labels)
   "{subject} averaged {@value(averages[0])} {@during(names)}"
+}
+
+fn Writer.missing(self, positions: [Size]) -> Text {
+  clause = "Data is missing for {list_runs(positions, @points, @wording.max_labels)}"
+  if @averaged.is_empty() { return clause }
+  gaps = list_runs(series.missing_positions(@averaged), @averaged, @wording.max_labels, "period")
+  "{clause}, so there is no average for {gaps}"
 }
 
 fn Writer.value(self, value: any Quantity) -> Text { units.write(value.exact(), @places, @unit) }

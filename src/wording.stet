@@ -56,7 +56,12 @@ pub fn list_averaged(averages: [Average], most: LabelCount) -> Text {
 }
 
 // Neighbors are named together, as in "May and July to October".
-pub fn list_runs(positions: [Size], points: [Point], most: LabelCount) -> Text {
+pub fn list_runs<V>(
+  positions: [Size],
+  points: [Point<V>],
+  most: LabelCount,
+  noun: Str = "point",
+) -> Text {
   var names = List<Text>(), next: Size = 0
   while next < positions.size and names.size < most {
     first = positions[next]
@@ -67,7 +72,7 @@ pub fn list_runs(positions: [Size], points: [Point], most: LabelCount) -> Text {
     names.push(if first == last { label } else { "{label} to {points[last].label}" })
   }
 
-  list_with_others(names, positions.size - next, "point")
+  list_with_others(names, positions.size - next, noun)
 }
 
 fn list_with_others(take names: List<Text>, others: Int, noun: Str) -> Text {

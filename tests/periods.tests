@@ -92,6 +92,10 @@ test "the recorded values may ask for more places than a unit can" {
 
 test "periods change nothing if no two recorded values differ" {
   expect paragraph([[5.0, 5.0], [5.0, 5.0]]) == "The value held steady at 5 from 1 Jan to 2 Feb."
+
+  points = daily([[0.5, none], [0.5, 0.5], [each(none, 0.5)]])
+  plain = points.map(point => Point { ..point, period: none })
+  expect narrate.describe(points) == narrate.describe(plain)
 }
 
 test "a single period's average is told first, with the data behind it" {
@@ -113,4 +117,37 @@ test "equal averages that a gap parts are listed, and the rest are counted" {
     == "The value averaged 20 during Jan, Mar and 1 other period."
   expect headline(parted + [[20.0], [20.0]], terse).ends_with(" Jan, Mar and 2 other periods.")
   expect positions(parted + [[20.0], [20.0]])[0] == [0, 1, 4, 5, 6]
+}
+
+test "a period with a missing point is a gap, and is named" {
+  periods: List<List<F64?>> = [
+    [10.0, 20.0],
+    [40.0, 30.0],
+    [90.0, none, 50.0],
+    [30.0, 20.0],
+    [20.0, 24.0],
+  ]
+  expect paragraph(periods)
+    == "The value rose sharply, by about 133.3%, "
+      + "from an average of 15 in Jan to an average of 35 in Feb. "
+      + "It fell by 12% from an average of 25 in Apr to an average of 22 in May. "
+      + "Among the recorded values, it was highest on 1 Mar, at 90, and lowest on 1 Jan, at 10. "
+      + "Data is missing for 2 Mar, so there is no average for Mar."
+  expect positions(periods) == [[0, 1, 2, 3], [7, 8, 9, 10], [0, 4], [5]]
+}
+
+test "neighboring periods with no average are named together, and the rest are counted" {
+  periods: List<List<F64?>> = [[none, 1.0], [2.0, none], [3.0], [none, none, none]]
+  expect paragraph(periods)
+    .ends_with(" 1 Jan, 2 Feb and 1 Apr to 3 Apr, so there is no average for Jan to Feb and Apr.")
+  expect paragraph(periods, Options { wording: Wording { max_labels: 1 } }).ends_with(
+    " 1 Jan and 4 other points, so there is no average for Jan to Feb and 1 other period."
+  )
+}
+
+test "if no period has an average, only the extremes and the gaps are told" {
+  expect paragraph([[1.5, none], [none, 2.0]])
+    == "Among the recorded values, the value was highest on 2 Feb, at 2.0, "
+      + "and lowest on 1 Jan, at 1.5. "
+      + "Data is missing for 2 Jan to 1 Feb, so there is no average for Jan to Feb."
 }
