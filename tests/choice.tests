@@ -11,7 +11,14 @@ data Told { kind: Kind, positions: List<Int> }
 // Tier 1 is the best. Within a tier, the greater score wins, and then the later start.
 data Candidate { told: Told, tier: Int, score: Int = 0, start: Int = 0 }
 
-data Model { values: List<Int?>, slight_below: Int, measure: Measure }
+data Model {
+  values: List<Int?>,
+  slight_below: Int,
+  measure: Measure,
+  // The positions in each period, if there are any. None has more than four, so an average is a
+  // whole number of twelfths.
+  periods: List<List<Int>> = [],
+}
 
 fn Model.value(self, at: Int) -> Int { @values[at] else panic("the value is recorded") }
 
@@ -38,6 +45,42 @@ fn Model.candidates(self) -> List<Candidate> {
     found.push(candidate(:extremes, holders, tier: if is_repetition { 5 } else { 2 }))
   } else if not is_whole or parts.is_empty() {
     found.push(candidate(:constant, recorded, tier: 1))
+  }
+
+  found
+}
+
+fn Model.candidates_with_periods(self) -> List<Candidate> {
+  of_points = @candidates()
+  if @periods.is_empty() or not of_points.any(each => each.told.kind == :extremes) {
+    return of_points
+  }
+
+  twelfths = Model {
+    values: @periods.map(period => {
+      if period.all(at => @is_recorded(at)) {
+        some(period.sum(at => @value(at)) * 12 / period.size)
+      } else {
+        none
+      }
+    }),
+    slight_below: @slight_below * if @measure == :amount { 12 } else { 1 },
+    measure: @measure,
+  }
+
+  has_strays = @periods.any(period => 0 < period.count(at => @is_recorded(at)) < period.size)
+  var found = List<Candidate>()
+  for each in twelfths.candidates() {
+    kind = each.told.kind
+    if kind is :extremes | :missing | :no_data or (kind == :overall and has_strays) { continue }
+    told = Told { kind, positions: each.told.positions.flat_map(index => @periods[index]) }
+    tier = if kind == :stretch and has_strays { 4 } else { each.tier }
+    found.push(Candidate { ..each, told, tier })
+  }
+
+  for each in of_points {
+    if each.told.kind == :extremes { found.push(Candidate { ..each, tier: 2 }) }
+    if each.told.kind == :missing { found.push(each) }
   }
 
   found
@@ -117,14 +160,21 @@ fn told_by(sentence: Sentence) -> Told {
 
 // Tries every limit, from no sentences to more than there are facts.
 fn compare_with(model: Model) {
-  points = model.values.map(value => Point { label: "then", value: value.map(whole => F64(whole)) })
+  var points =
+    model.values.map(value => Point { label: "then", value: value.map(whole => F64(whole)) })
+  for index, period in model.periods {
+    for at in period {
+      points[at].period = if index % 2 == 0 { "day" } else { "night" }
+    }
+  }
+
   thresholds = Thresholds {
     slight_below: F64(model.slight_below),
     sharp_from: 300.0,
     measure: model.measure,
   }
 
-  ranked = model.candidates().sorted_by(each => (each.tier, -each.score, -each.start))
+  ranked = model.candidates_with_periods().sorted_by(each => (each.tier, -each.score, -each.start))
   for room in 0..=ranked.size + 1 {
     best = ranked.first_items(room).sorted_by(each => (Int(each.told.kind), each.start))
     described = narrate.describe(points, Options { max_sentences: room, thresholds })
@@ -152,4 +202,38 @@ test "the model's facts are chosen for a wandering series" (seed: u64, measure: 
   }
 
   compare_with(Model { values, slight_below: rng.below(12), measure })
+}
+
+test "the model's facts are chosen for every short series, in every set of periods" {
+  choices: List<Int?> = [none, 0, 2, 4]
+  size = each(1..=4)
+  for code in 0..choices.size.pow(size) {
+    values = List.filled_by(size, at => choices[code / choices.size.pow(at) % choices.size])
+    for breaks in 0..1 << (size - 1) {
+      var periods: List<List<Int>> = [[0]]
+      for at in 1..size {
+        if ((breaks >> (at - 1)) & 1) == 1 { periods.push([]) }
+        periods[periods.size - 1].push(at)
+      }
+
+      compare_with(Model { values, slight_below: 2, measure: :amount, periods })
+    }
+  }
+}
+
+// Gaps are likelier at the two ends, where they don't rule out an overall change by themselves.
+test "the model's facts are chosen for a noisy series in periods" (seed: u64, measure: Measure) {
+  var rng = random.new(seed), values = List<Int?>(), periods = List<List<Int>>()
+  var level = rng.below(60) - 10
+  (drift, count) = (rng.below(3) - 1, rng.below(50))
+  for index in 0..count {
+    level += drift + rng.below(5) - 2
+    periods.push(span(values.size, values.size + rng.below(4)))
+    odds = if index == 0 or index == count - 1 { 4 } else { 150 }
+    for _ in periods[index] {
+      values.push(if rng.below(odds) == 0 { none } else { level + rng.below(5) - 2 })
+    }
+  }
+
+  compare_with(Model { values, slight_below: rng.below(12), measure, periods })
 }

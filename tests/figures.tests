@@ -1,11 +1,12 @@
 // Reads the figures out of whole descriptions, and checks their rounding against a plain model. It
-// works in whole ten-thousandths, and shares no logic with the package.
-import narrate { Options, Point, Sentence, Unit }
+// shares no logic with the package. Values are given in whole ten-thousandths, and a period has at
+// most four, so the model works in twelfths of the last place that an average could need.
+import narrate { Average, Options, Point, Sentence, Unit }
 import random
 
-const all_places = 4
+const all_places = 7
 
-type Weight = Decimal(4)
+type Weight = Decimal(7)
 
 // A value, and how one sentence wrote it.
 data Figure { value: Int, written: Int, places: Int, is_about: Bool }
@@ -13,8 +14,16 @@ data Figure { value: Int, written: Int, places: Int, is_about: Bool }
 // What a sentence says with a word such as "doubled".
 data Ratio { larger: Figure, smaller: Figure, times: Int }
 
+fn point_of(value: Int?, period: Text? = none) -> Point {
+  Point { label: "then", value: value.map(each => F64(each) / 1e4), period }
+}
+
 fn audit(values: [Int?], options: Options) {
-  points = values.map(value => Point { label: "then", value: value.map(each => F64(each) / 1e4) })
+  asked = options.unit.places else panic("the unit has places")
+  audit_points(values.map(value => point_of(value)), options, asked)
+}
+
+fn audit_points(points: [Point], options: Options, asked: Int) {
   sentences = narrate.describe(points, options).sentences
   figures = sentences.flat_map(figures_in)
   for figure in figures {
@@ -27,7 +36,7 @@ fn audit(values: [Int?], options: Options) {
     expect divides_to(ratio.times, ratio.larger.written, ratio.smaller.written)
   }
 
-  var places: Int = options.unit.places else panic("the unit has places")
+  var places = asked
   while not are_enough(places, figures, ratios) { places += 1 }
   for figure in figures {
     expect figure.places == places and figure.written == rounded(figure.value, places)
@@ -50,7 +59,7 @@ fn divides_to(times: Int, larger: Int, smaller: Int) -> Bool {
 }
 
 fn rounded(value: Int, places: Int) -> Int {
-  step = 10.pow(all_places - places)
+  step = 12 * 10.pow(all_places - places)
   (value + step / 2 * value.sign()) / step * step
 }
 
@@ -72,8 +81,8 @@ fn figures_in(sentence: Sentence) -> List<Figure> {
     if not word.contains("kg") { continue }
     digits = word.cut('k').0.replace(",", "")
     figures.push(Figure {
-      value: (values[figures.size] * 1e4).round().to_int() else panic("a weight is small"),
-      written: (Weight.read(digits) else panic("a weight is a number")).units,
+      value: values[figures.size],
+      written: twelfths_in(digits),
       places: (digits.cut('.').1 else "").size,
       is_about: words[at - 1] == "about",
     })
@@ -83,19 +92,30 @@ fn figures_in(sentence: Sentence) -> List<Figure> {
   figures
 }
 
+fn twelfths_in(digits: Str) -> Int {
+  (Weight.read(digits) else panic("a weight is a number")).units * 12
+}
+
+fn of_value(value: F64) -> Int { twelfths_in(value.to_fixed(4)) }
+
+fn of_average(mean: Average) -> Int { twelfths_in(mean.total()) / mean.count }
+
 // In the order that the sentence gives them.
-fn values_behind(sentence: Sentence) -> List<F64> {
-  match sentence.fact {
-    :overall(trend) | :stretch(trend) => {
-      (from, to) = (trend.change.from, trend.change.to)
-      if from == to { [from] } else { [from, to] }
-    }
-    :extremes(both) => [both.highest.value, both.lowest.value]
-    :constant(level) => [level.value]
+fn values_behind(sentence: Sentence) -> List<Int> {
+  var values: List<Int> = match sentence.fact {
+    :overall(trend) | :stretch(trend) => [of_value(trend.change.from), of_value(trend.change.to)]
+    :overall_of_averages(trend) | :stretch_of_averages(trend) => [
+      of_average(trend.change.from),
+      of_average(trend.change.to),
+    ]
+    :extremes(both) => [of_value(both.highest.value), of_value(both.lowest.value)]
+    :constant(level) => [of_value(level.value)]
+    :equal_averages(averages) => averages.map(of_average)
     :missing(_) | :no_data(_) => []
-    :overall_of_averages(_) | :stretch_of_averages(_) | :equal_averages(_) =>
-      panic("these points have no periods")
   }
+
+  values.dedup()
+  values
 }
 
 // Each value is near zero or an earlier value, at any scale, so a close pair may be far apart in
@@ -127,6 +147,45 @@ test "a description has the fewest places that mislead nobody" (seed: u64) {
     }
 
     audit(drawn_values(edit rng), options)
+  }
+}
+
+// A period's points are its level, and in some periods one of them is nudged. Its average is then
+// close to them, and may never end.
+test "an average that's shown is rounded as a value is" (seed: u64) {
+  var rng = random.new(seed)
+  for _ in 0..20 {
+    var points = List<Point>(), recorded = Set<Int>()
+    for index, level in drawn_values(edit rng) {
+      nudge = (rng.below(3) - 1) * 10.pow(rng.below(5))
+      for at in 0..=rng.below(4) {
+        value = if at == 0 { level.map(whole => whole + nudge) } else { level else nudge }
+        points.push(point_of(value, period: "period {index}"))
+        if value is some(whole) { recorded.add(whole) }
+      }
+    }
+
+    // Without averages, a unit with no places rounds nothing, so it's given some.
+    places: u8? = if recorded.size > 1 and rng.below(2) == 0 { none } else { u8(rng.below(3)) }
+    var most = 0
+    while recorded.any(whole => whole % 10.pow(4 - most) != 0) { most += 1 }
+    options = Options { max_sentences: 1 + rng.below(10), unit: Unit { suffix: "kg", places } }
+    audit_points(points, options, asked: places.map(given => Int(given)) else most)
+  }
+}
+
+test "every small multiple of an average is borne out" {
+  count = each(1..=4)
+  options = Options { max_sentences: each(1, 9), unit: Unit { suffix: "kg", places: 0 } }
+  for total in [2, 14, 200, 10_000, 19_600, 20_400, 70_000] {
+    for later in [total / 2, total * 2, total * 3, total * 4] {
+      points = List.filled_by(count * 2, at => {
+        value = if at == 0 { total } else if at == count { later } else { 0 }
+        point_of(value, period: "period {at / count}")
+      })
+
+      audit_points(points, options, asked: 0)
+    }
   }
 }
 

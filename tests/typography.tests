@@ -2,14 +2,20 @@
 import narrate { Measure, Options, Point, Thresholds, Unit, Wording }
 
 // Describes every series of up to three points from a few values. Each gets a headline, so that any
-// kind of sentence may come first, and then room for everything.
-fn every_sentence(options: Options, label: Str) -> List<Text> {
+// kind of sentence may come first, and then room for everything. With a `period`, each
+// point is in a period of its own, whose name ends with that.
+fn every_sentence(options: Options, label: Str, period: Text? = none) -> List<Text> {
   choices: List<F64?> = [none, 0.0, 1.0, 1.01, 2.0]
   var texts = List<Text>()
   for size in 0..=3 {
     for code in 0..choices.size.pow(size) {
       values = List.filled_by(size, at => choices[code / choices.size.pow(at) % choices.size])
-      points = values.map(value => Point { label, value })
+      points = List.filled_by(size, at => Point {
+        label,
+        value: values[at],
+        period: period.map(name => "part {at} of {name}"),
+      })
+
       for room in [1, 9] {
         described = narrate.describe(points, Options { ..options, max_sentences: room })
         texts.append(described.sentences.map(sentence => sentence.text))
@@ -26,7 +32,7 @@ test "each sentence ends in one period, whichever words are abbreviated" {
     unit: Unit { suffix: each("", " ins."), singular_suffix: each(" inch", " in.") },
   }
 
-  for text in every_sentence(options, label: each("noon", "5 p.m.")) {
+  for text in every_sentence(options, label: each("noon", "5 p.m."), period: each(none, "Jan.")) {
     expect text.ends_with(".") and not text.contains("..")
   }
 }
@@ -45,13 +51,22 @@ test "a word that's left out leaves no stray space" {
   }
 }
 
+test "a period's preposition goes before its name alone, and leaves no space if it's blank" {
+  usual = every_sentence(Options {}, label: "noon", period: "May")
+  (preposition, written) = each(("during", " during part"), ("", " part"), (" ", " part"))
+  options = Options { wording: Wording { period_preposition: preposition } }
+  expect every_sentence(options, label: "noon", period: "May")
+    == usual.map(text => text.replace(" in part", written))
+}
+
 test "an opening subject replaces a subject that begins a sentence, and nothing else" {
   wording = Wording { subject: "lead", is_plural: each(false, true) }
   opening = each("µg of lead", "Non-EU lead", " lead")
-  usual = every_sentence(Options { wording }, label: "May")
+  period: Text? = each(none, "spring")
+  usual = every_sentence(Options { wording }, label: "May", period)
   expected = usual.map(text => text.strip_prefix("Lead").map(rest => opening + rest) else text)
   options = Options { wording: Wording { ..wording, opening_subject: opening } }
-  expect every_sentence(options, label: "May") == expected
+  expect every_sentence(options, label: "May", period) == expected
 }
 
 test "the package's own first words aren't taken for a subject that's spelled like them" {
