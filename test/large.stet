@@ -7,6 +7,20 @@ const many_sentences = 100_000
 
 fn check(name: Str, expected: Str, value_at: fn(Int) -> F64?) {
   points = List.filled_by(size, at => Point { label: "#{at}", value: value_at(at) })
+  check_points(name, expected, points)
+}
+
+fn check_periods(name: Str, expected: Str, length: Int, value_at: fn(Int) -> F64?) {
+  points = List.filled_by(size, at => Point {
+    label: "#{at}",
+    value: value_at(at),
+    period: "period {at / length}",
+  })
+
+  check_points(name, expected, points)
+}
+
+fn check_points(name: Str, expected: Str, points: [Point]) {
   started = Clock.monotonic()
   text = narrate.describe(points).text()
   Console.print("{name} took {Clock.monotonic() - started}: {text}")
@@ -43,6 +57,34 @@ fn main() {
     "a gap at every other point",
     "missing for #1, #3, #5 and 499,997 other points",
     at => if at % 2 == 0 { F64(at) } else { none },
+  )
+
+  check_periods(
+    "a noisy climb in weeks",
+    "from an average of 130 in period 0 to an average of 1,000,099 in period 142857",
+    length: 7,
+    at => F64(100 + at + at % 7 * 9),
+  )
+  check_periods(
+    "a stretch for each week",
+    "doubled from an average of about 0.0143 in period 142854 to an average of about 0.0286 in",
+    length: 7,
+    at => if at % 7 == 6 { F64(1 + at / 7 % 2) / 10.0 } else { 0.0 },
+  )
+  check_periods(
+    "a gap in every other week",
+    "no average for period 1, period 3, period 5 and 71,426 other periods",
+    length: 7,
+    at => if at % 14 == 7 { none } else { F64(at % 7) },
+  )
+  check_periods("one period", "averaged about 500,000 in period 0", size, at => F64(at))
+
+  // Weighing a stretch multiplies four periods' lengths, which is too much for an Int.
+  check_periods(
+    "four long periods",
+    "tripled from an average of 1 in period 0 to an average of 3 in period 3",
+    length: size / 4,
+    at => F64(1 + at / (size / 4) % 2 * 2),
   )
 
   check_long("many close values", places: 3, trough_at: index => 1.0 + F64(index) / 1000.0)
