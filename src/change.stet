@@ -51,15 +51,14 @@ internal fn Change.between(from: V, to: V, thresholds: Thresholds) -> Change<V> 
   claim is_earned(result.strength, from, to, thresholds)
 
   direction = direction_of(from, to)
-  has_ratio = is_base(from) and direction != :flat
-  Change {
-    from,
-    to,
-    direction,
-    strength: strength_of(from, to, thresholds),
-    percent: if has_ratio { percent_of(from.exact(), to.exact()) } else { none },
-    multiple: if has_ratio { multiple_of(from.exact(), to.exact()) } else { none },
+  (percent, multiple): (Percent?, Multiple?) = if is_base(from) and direction != :flat {
+    (first, last) = (from.exact(), to.exact())
+    (percent_of(first, last), multiple_of(first, last))
+  } else {
+    (none, none)
   }
+
+  Change { from, to, direction, strength: strength_of(from, to, thresholds), percent, multiple }
 }
 
 // How far the value moved, in the series' units.

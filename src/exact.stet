@@ -162,7 +162,7 @@ fn product(first: Divisor?, second: Divisor?) -> Divisor? {
   claim value_of(result) == value_of(first) * value_of(second)
 
   whole = first else return second
-  multiplied(whole, second)
+  multiplied(copy whole, second)
 }
 
 fn shifted(digits: Integer, zeros: Size) -> Integer {

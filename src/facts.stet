@@ -18,9 +18,10 @@ pub type Fact =
   | missing(List<Size>)
   // All the positions, when none has a value.
   | no_data(List<Size>)
-  // Where averages are in use, these take the place of `overall` and `stretch`.
-  | overall_of_averages(Trend<Average>)
-  | stretch_of_averages(Trend<Average>)
+  // Where averages are in use, these take the place of `overall` and `stretch`. They're behind a
+  // pointer, or every fact would be three times the size.
+  | overall_of_averages(Frozen<Trend<Average>>)
+  | stretch_of_averages(Frozen<Trend<Average>>)
   // All the averages, when they're the same and no one stretch says so.
   | equal_averages(List<Average>)
 
@@ -94,9 +95,10 @@ fn changes_of_values(points: [Point], thresholds: Thresholds) -> List<Fact> {
 
 fn changes_of_averages(points: [Point], averaged: [Period], thresholds: Thresholds) -> List<Fact> {
   parts = stretches.divide(averaged, thresholds)
-  var found = parts.map(part => Fact.stretch_of_averages(trend_over(averaged, part, thresholds)))
+  var found =
+    parts.map(part => Fact.stretch_of_averages(Frozen.of(trend_over(averaged, part, thresholds))))
   if averaged_span(points, averaged) is some(span) and parts.size > 1 {
-    found.push(:overall_of_averages(trend_over(averaged, span, thresholds)))
+    found.push(:overall_of_averages(Frozen.of(trend_over(averaged, span, thresholds))))
   }
 
   if not series.varies(averaged) and recorded_span(averaged) is none {
