@@ -89,8 +89,19 @@ pub fn describe(points: [Point], options: Options = Options {}) -> Description f
 
   // However short it is, a paragraph doesn't dwell on part of the series and keep quiet about a
   // gap.
-  claim if succeeds and result.told_facts().any(fact => ranking.is_partial(fact, points)) {
+  claim if succeeds
+      and result.told_facts()
+        .any(fact => ranking.is_partial(fact, points, periods.averaged(points))) {
     facts.tell_any_gaps(result.told_facts(), points)
+  }
+
+  // The averages that the other claims speak of are the right ones.
+  claim if succeeds {
+    if periods.are_averages_in_use(points) {
+      periods.are_the_periods(periods.averaged(points), points)
+    } else {
+      periods.averaged(points).is_empty()
+    }
   }
 
   claim if succeeds {

@@ -33,7 +33,6 @@ pub type Change<V: Quantity = F64> {
   pub readonly multiple: Multiple?,
 }
   claim @from.is_finite() and @to.is_finite()
-  claim @direction.leads(@from, @to)
   // There's never a percentage or a multiple of a zero or negative base.
   claim (@percent is not none) == (@from.exceeds_zero() and @direction != :flat)
   claim if @multiple is not none { @from.exceeds_zero() }
@@ -47,6 +46,7 @@ internal fn Change.between(from: V, to: V, thresholds: Thresholds) -> Change<V> 
   proved require from.is_finite(), to.is_finite()
 
   claim identical(result.from, from) and identical(result.to, to)
+  claim result.direction.leads(from, to)
   claim result.multiple_is_exact()
   claim is_earned(result.strength, from, to, thresholds)
 

@@ -26,11 +26,30 @@ pub fn Exact.of(value: F64) -> Exact {
 
 pub fn Exact.whole(number: Int) -> Exact { Exact { digits: Integer.from_int(number), places: 0 } }
 
-pub fn Exact.sum(numbers: [Exact]) -> Exact {
-  var total = Exact.whole(0)
-  for number in numbers { total = total.plus(number) }
-  total
+pub fn Exact.sum(decimals: [Exact]) -> Exact {
+  require decimals.all(number => number.divisor is none)
+
+  claim result.is_sum_of(decimals)
+
+  places = decimals.map(number => number.places).max() else 0
+  var digits = Integer.from_int(0)
+  for at, number in decimals {
+    invariant digits.value() == decimals[..at].sum(each => each.top_at(places))
+
+    digits = digits.add(shifted(number.digits, places - number.places))
+  }
+
+  Exact { digits, places }
 }
+
+// They're all decimals, and when they're written with the same places, their digits add up.
+pub spec fn Exact.is_sum_of(self, decimals: [Exact]) -> Bool {
+  @divisor is none
+    and (every number in decimals { number.divisor is none and number.places <= @places })
+    and @top() == decimals.sum(number => number.top_at(@places))
+}
+
+spec fn Exact.top_at(self, places: Int) -> Int { @top() * big.power(10, places - @places) }
 
 // The number is top() / bottom().
 pub spec fn Exact.top(self) -> Int { @digits.value() }
@@ -77,11 +96,20 @@ pub fn Exact.distance_to(self, other: Exact) -> Exact {
 
   places = max(@places, other.places)
   divisor = product(@divisor, other.divisor)
-  difference = @digits_over(places, other.divisor).sub(other.digits_over(places, @divisor))
-  prove difference.value() * @bottom() * other.bottom()
-    == (@top() * other.bottom() - other.top() * @bottom())
-      * (big.power(10, places) * value_of(divisor))
-  Exact { digits: difference.abs(), places, divisor }
+  (mine, theirs) = (@digits_over(places, other.divisor), other.digits_over(places, @divisor))
+  spec common = big.power(10, places) * value_of(divisor)
+  prove mine.value() * @bottom() == @top() * common
+  prove theirs.value() * other.bottom() == other.top() * common
+  proof a_distance_scales(
+    mine.value(),
+    theirs.value(),
+    common,
+    @top(),
+    @bottom(),
+    other.top(),
+    other.bottom(),
+  )
+  Exact { digits: mine.sub(theirs).abs(), places, divisor }
 }
 
 pub fn Exact.times(self, other: Exact) -> Exact {
@@ -176,4 +204,26 @@ pub proof fn equal_fractions_compare_alike(a: Int, b: Int, c: Int, d: Int, e: In
   require b > 0, d > 0, a * d == c * b
 
   claim (a * f < e * b) == (c * f < e * d)
+}
+
+// If x / common == a / b and y / common == c / d, then the two pairs are as far apart.
+proof fn a_distance_scales(x: Int, y: Int, common: Int, a: Int, b: Int, c: Int, d: Int) {
+  require b > 0, d > 0, common > 0, x * b == a * common, y * d == c * common
+
+  claim max(x - y, y - x) * b * d == max(a * d - c * b, c * b - a * d) * common
+
+  prove (x - y) * b * d == (a * d - c * b) * common
+  prove b * d > 0
+  prove (x < y) == (a * d < c * b)
+}
+
+// If a / b < c / d, then e / f is above the first or below the second.
+pub proof fn fractions_lie_on_a_line(a: Int, b: Int, c: Int, d: Int, e: Int, f: Int) {
+  require b > 0, d > 0, f > 0, a * d < c * b
+
+  claim a * f < e * b or e * d < c * f
+
+  prove a * d * f < c * b * f
+  prove if a * f >= e * b { a * f * d >= e * b * d }
+  prove if e * d >= c * f { e * d * b >= c * f * b }
 }

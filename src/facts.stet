@@ -42,19 +42,15 @@ pub fn Fact.positions(self) -> List<Size> {
     :constant(level) => level.positions
     :missing(positions) | :no_data(positions) => positions
     :overall_of_averages(trend) | :stretch_of_averages(trend) =>
-      positions_between(trend.change.from.start, trend.change.to.end())
-    :equal_averages(averages) =>
-      averages.flat_map(mean => positions_between(mean.start, mean.end()))
+      series.positions_between(trend.change.from.start, trend.change.to.end())
+    :equal_averages(averages) => average.positions_in(averages)
   }
-}
-
-fn positions_between(start: Size, end: Int) -> List<Size> {
-  List.filled_by(end - start, offset => Size(start + offset))
 }
 
 // `averaged` is empty unless averages are in use.
 pub fn find(points: [Point], averaged: [Period], thresholds: Thresholds) -> List<Fact> {
-  proved require series.all_finite(points)
+  proved require series.all_finite(points), periods.are_laid_over(averaged, points)
+  proved require averaged.is_empty() or series.has_different_values(points)
 
   claim every fact in result { fact.is_true_of(points, averaged) }
   claim every fact in result { fact.is_judged_by(thresholds) }
@@ -82,6 +78,13 @@ pub fn find(points: [Point], averaged: [Period], thresholds: Thresholds) -> List
 fn changes_of_values(points: [Point], thresholds: Thresholds) -> List<Fact> {
   proved require series.all_finite(points)
 
+  claim every fact in result {
+    fact is :overall(_) | :stretch(_) and fact.is_judged_by(thresholds)
+  }
+
+  claim every fact in result { fact.is_true_of(points, []) }
+  claim has_no_repeats(result) and tell_every_step(result, points)
+
   parts = stretches.divide(points, thresholds)
   var found = parts.map(part => Fact.stretch(trend_over(points, part, thresholds)))
   if recorded_span(points) is some(span) and parts.size > 1 {
@@ -94,24 +97,51 @@ fn changes_of_values(points: [Point], thresholds: Thresholds) -> List<Fact> {
 }
 
 fn changes_of_averages(points: [Point], averaged: [Period], thresholds: Thresholds) -> List<Fact> {
+  proved require periods.are_laid_over(averaged, points)
+
+  claim every fact in result {
+    fact.is_true_of(points, averaged) and fact.is_judged_by(thresholds)
+  }
+
+  claim every fact in result { fact.is_about_averages() }
+  claim has_no_repeats(result) and tell_every_step_of_averages(result, averaged)
+
   parts = stretches.divide(averaged, thresholds)
-  var found =
-    parts.map(part => Fact.stretch_of_averages(Frozen.of(trend_over(averaged, part, thresholds))))
+  var found = parts.map(
+    part => Fact.stretch_of_averages(trend_of_averages(points, averaged, part, thresholds))
+  )
+  prove tell_every_step_of_averages(found, averaged)
   if averaged_span(points, averaged) is some(span) and parts.size > 1 {
-    found.push(:overall_of_averages(Frozen.of(trend_over(averaged, span, thresholds))))
+    prove parts[0].is_part_of(averaged) and parts[1].is_part_of(averaged)
+    proof stretches.a_span_of_two_parts_is_broken(span, parts[0], averaged)
+    found.push(:overall_of_averages(trend_of_averages(points, averaged, span, thresholds)))
   }
 
-  if not series.varies(averaged) and recorded_span(averaged) is none {
-    averages = averaged.filter_map(period => period.value)
-    if not averages.is_empty() { found.push(:equal_averages(averages)) }
-  }
-
+  if equal_averages(points, averaged) is some(averages) { found.push(:equal_averages(averages)) }
   found
+}
+
+// All the averages, if they're equal and no one stretch covers them.
+fn equal_averages(points: [Point], averaged: [Period]) -> List<Average>? {
+  proved require periods.are_laid_over(averaged, points)
+
+  claim if result is some(averages) { are_all_and_equal(averages, averaged, points) }
+
+  if series.varies(averaged) or recorded_span(averaged) is not none { return none }
+  averages = averaged.filter_map(period => period.value)
+  proof periods.averages_are_in_order(averaged, points)
+  if averages.is_empty() { none } else { averages }
 }
 
 // From the first average to the last, unless that would pass over a recorded value in a period that
 // has no average.
 pub fn averaged_span(points: [Point], averaged: [Period]) -> Stretch? {
+  claim if result is some(span) {
+    is_recorded_span(span, averaged)
+      and not span.is_unbroken
+      and spans_every_value(span, averaged, points)
+  }
+
   span = try recorded_span(averaged)
   before = points[..value_at(averaged, span.start).start]
   after = points[value_at(averaged, span.end).end()..]
@@ -147,12 +177,32 @@ fn trend_over<V: Quantity>(
   Trend { stretch, change: Change.between(from, to, thresholds) }
 }
 
+fn trend_of_averages(
+  points: [Point],
+  averaged: [Period],
+  stretch: Stretch,
+  thresholds: Thresholds,
+) -> Frozen<Trend<Average>> {
+  proved require periods.are_laid_over(averaged, points)
+  proved require series.has_no_gap(averaged, stretch.start, stretch.end)
+
+  claim result.stretch == stretch and result.is_measured_on(averaged)
+  claim result.is_judged_by(thresholds) and crosses_no_gap(result, points)
+
+  proof periods.a_run_of_averages_has_no_gap(averaged, stretch.start, stretch.end, points)
+  Frozen.of(trend_over(averaged, stretch, thresholds))
+}
+
+pub spec fn Fact.is_about_averages(self) -> Bool {
+  self is :overall_of_averages(_) | :stretch_of_averages(_) | :equal_averages(_)
+}
+
 pub spec fn Fact.is_true_of(self, points: [Point], averaged: [Period]) -> Bool {
   opaque
 
   match self {
-    :overall(trend) => trend.is_overall_of(points)
-    :stretch(trend) => trend.is_part_of(points)
+    :overall(trend) => averaged.is_empty() and trend.is_overall_of(points)
+    :stretch(trend) => averaged.is_empty() and trend.is_part_of(points)
     :extremes(extremes) =>
       extremes.is_true_of(points) and extremes.highest.value > extremes.lowest.value
     :constant(level) => level.is_true_of(points)
@@ -162,14 +212,18 @@ pub spec fn Fact.is_true_of(self, points: [Point], averaged: [Period]) -> Bool {
       and every point in points { point.value is none }
     :overall_of_averages(trend) => trend.is_overall_of(averaged)
       and crosses_no_gap(trend, points)
-      and passes_over_nothing(trend, points)
+      and spans_every_value(trend.stretch, averaged, points)
     :stretch_of_averages(trend) => trend.is_part_of(averaged) and crosses_no_gap(trend, points)
-    :equal_averages(averages) => not averages.is_empty()
-      and identical(averages, averaged.filter_map(period => period.value))
-      and every first in averages {
-        every second in averages { not first.is_less_than(second) }
-      }
+    :equal_averages(averages) => are_all_and_equal(averages, averaged, points)
   }
+}
+
+spec fn are_all_and_equal(averages: [Average], averaged: [Period], points: [Point]) -> Bool {
+  not averages.is_empty()
+    and identical(averages, averaged.filter_map(period => period.value))
+    and not series.has_different_values(averaged)
+    and average.are_in_order(averages)
+    and every mean in averages { mean.start + mean.count <= points.size }
 }
 
 // It's never unbroken, so one that ends where it began has varied in between.
@@ -186,14 +240,21 @@ spec fn Trend.is_part_of(self, points: [Point<V>]) -> Bool {
 
 // No point is missing from the periods that it spans.
 spec fn crosses_no_gap(trend: Trend<Average>, points: [Point]) -> Bool {
-  series.has_no_gap(points, trend.change.from.start, trend.change.to.end() - 1)
+  series.has_no_gap(
+    points,
+    trend.change.from.start,
+    trend.change.to.start + trend.change.to.count - 1,
+  )
 }
 
 // Every recorded value is in one of the periods that it spans.
-pub spec fn passes_over_nothing(trend: Trend<Average>, points: [Point]) -> Bool {
-  every position, point in points {
-    if point.value is not none { trend.change.from.start <= position < trend.change.to.end() }
-  }
+pub spec fn spans_every_value(span: Stretch, averaged: [Period], points: [Point]) -> Bool {
+  span.start < span.end < averaged.size
+    and averaged[span.start].value is some(first)
+    and averaged[span.end].value is some(last)
+    and every position, point in points {
+      if point.value is not none { first.start <= position < last.start + last.count }
+    }
 }
 
 pub spec fn is_recorded_span<V: Quantity>(span: Stretch, points: [Point<V>]) -> Bool {
@@ -207,6 +268,7 @@ spec fn Trend.is_measured_on(self, points: [Point<V>]) -> Bool {
   series.has_no_gap(points, @stretch.start, @stretch.end)
     and identical(points[@stretch.start].value, some(@change.from))
     and identical(points[@stretch.end].value, some(@change.to))
+    and @change.direction.leads(@change.from, @change.to)
     and @change.multiple_is_exact()
 }
 
@@ -241,8 +303,8 @@ spec fn Fact.is_about(self, position: Int, point: Point) -> Bool {
     :constant(_) => point.value is not none
     :missing(_) | :no_data(_) => point.value is none
     :overall_of_averages(trend) | :stretch_of_averages(trend) =>
-      trend.change.from.start <= position < trend.change.to.end()
-    :equal_averages(averages) => any mean in averages { mean.start <= position < mean.end() }
+      trend.change.from.start <= position < trend.change.to.start + trend.change.to.count
+    :equal_averages(averages) => average.have_position(averages, position)
   }
 }
 
@@ -306,11 +368,5 @@ pub spec fn tell_any_gaps(told: [Fact], points: [Point]) -> Bool {
 }
 
 spec fn tell_any_extremes(told: [Fact], points: [Point]) -> Bool {
-  varies = any first in points {
-    any second in points {
-      first.value is some(low) and second.value is some(high) and low < high
-    }
-  }
-
-  not varies or any fact in told { fact is :extremes(_) }
+  not series.has_different_values(points) or any fact in told { fact is :extremes(_) }
 }

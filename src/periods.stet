@@ -14,6 +14,10 @@ pub type Period = Point<Average>
 
 // Returns no periods if the points name none, or if no two recorded values differ.
 pub fn averaged(points: [Point]) -> List<Period> {
+  claim if series.all_finite(points) { result.is_empty() != are_averages_in_use(points) }
+  claim result.is_empty() or are_the_periods(result, points)
+  claim are_laid_over(result, points)
+
   if points.all(point => point.period is none) or not series.varies(points) { return [] }
   starts = starts_in(points)
   List.filled_by(starts.size, index => {
@@ -24,6 +28,9 @@ pub fn averaged(points: [Point]) -> List<Period> {
 }
 
 fn starts_in(points: [Point]) -> List<Size> {
+  claim result == period_starts(points)
+  claim series.is_ascending(result)
+
   var starts = List<Size>()
   for position, point in points {
     if position == 0 or point.period != points[position - 1].period { starts.push(position) }
@@ -35,4 +42,88 @@ fn starts_in(points: [Point]) -> List<Size> {
 pub spec fn are_all_named_or_none(points: [Point]) -> Bool {
   (every point in points { point.period is none })
     or every point in points { point.period is some(name) and not name.is_blank() }
+}
+
+pub spec fn are_averages_in_use(points: [Point]) -> Bool {
+  (any point in points { point.period is not none }) and series.has_different_values(points)
+}
+
+// There's one for each run of neighbors that name the same period. It has no average if one of them
+// is missing, and otherwise the average of just those points.
+pub spec fn are_the_periods(periods: [Period], points: [Point]) -> Bool {
+  starts = period_starts(points)
+  periods.size == starts.size and every index, period in periods {
+    end = if index + 1 < starts.size { starts[index + 1] } else { points.size }
+    is_period_of(period, starts[index], end, points)
+  }
+}
+
+spec fn period_starts(points: [Point]) -> [Int] {
+  range_list(0, points.size).filter(position => is_period_start(points, position))
+}
+
+spec fn is_period_start(points: [Point], position: Int) -> Bool {
+  position == 0
+    or (0 < position < points.size and points[position - 1].period != points[position].period)
+}
+
+spec fn is_period_of(period: Period, start: Int, end: Int, points: [Point]) -> Bool {
+  0 <= start < end <= points.size and points[start].period == period.label and match period.value {
+    some(mean) => mean.period == period.label
+      and mean.start == start
+      and mean.count == end - start
+      and mean.is_true_of(points)
+    none => any position in start..end { points[position].value is none }
+  }
+}
+
+// The averages are of recorded points, in order, and neighbors leave no point between them.
+pub spec fn are_laid_over(periods: [Period], points: [Point]) -> Bool {
+  every index, period in periods {
+    if period.value is some(mean) {
+      mean.start + mean.count <= points.size
+        and (every position in mean.start..mean.start + mean.count {
+          points[position].value is not none
+        })
+        and every earlier in 0..index {
+          if periods[earlier].value is some(before) {
+            before.start + before.count <= mean.start
+              and if earlier + 1 == index { before.start + before.count == mean.start }
+          }
+        }
+    }
+  }
+}
+
+pub proof fn a_run_of_averages_has_no_gap(
+  periods: [Period],
+  first: Int,
+  last: Int,
+  points: [Point],
+) {
+  require are_laid_over(periods, points), series.has_no_gap(periods, first, last)
+  decreases last - first
+
+  claim periods[first].value is some(from)
+    and periods[last].value is some(to)
+    and series.has_no_gap(points, from.start, to.start + to.count - 1)
+
+  if first + 1 < last {
+    a_run_of_averages_has_no_gap(periods, first, last - 1, points)
+  }
+}
+
+pub proof fn averages_are_in_order(periods: [Period], points: [Point]) {
+  require are_laid_over(periods, points)
+
+  claim average.are_in_order(periods.filter_map(period => period.value))
+
+  if periods.is_empty() { return }
+  earlier = periods[..periods.size - 1]
+  averages_are_in_order(earlier, points)
+  if periods[periods.size - 1].value is some(last) {
+    prove every mean in earlier.filter_map(period => period.value) {
+      mean.start + mean.count <= last.start
+    }
+  }
 }

@@ -28,7 +28,7 @@ pub fn rank(found: [Fact], points: [Point], averaged: [Period]) -> List<Fact> {
   claim if facts.has_no_repeats(found) { facts.has_no_repeats(result) }
   claim every later in 0..result.size {
     every earlier in 0..later {
-      not (result[later] is :missing(_) and is_partial(result[earlier], points))
+      not (result[later] is :missing(_) and is_partial(result[earlier], points, averaged))
     }
   }
 
@@ -36,7 +36,7 @@ pub fn rank(found: [Fact], points: [Point], averaged: [Period]) -> List<Fact> {
   standings = found.map(fact => standing_of(fact, frame))
 
   prove every index, fact in found {
-    if is_partial(fact, points) { standings[index].tier == :detail }
+    if is_partial(fact, points, averaged) { standings[index].tier == :detail }
   }
 
   order_of(standings).map(index => found[index])
@@ -83,6 +83,10 @@ fn reading_order(fact: Fact) -> (Int, Int) {
 
 fn standing_of(fact: Fact, frame: Frame) -> Standing {
   claim if fact is :missing(_) { result.tier == :caveat }
+  claim if fact is :stretch_of_averages(trend) and result.tier != :detail {
+    frame.recorded is some(span) and trend.stretch.steps() == span.steps()
+  }
+
   claim if fact is :stretch(trend) and result.tier != :detail {
     frame.recorded is some(span) and trend.stretch.steps() == span.steps()
   }
@@ -126,8 +130,12 @@ fn standing_of_trend<V: Quantity>(trend: Trend<V>, frame: Frame) -> Standing {
 }
 
 fn Frame.around(points: [Point], averaged: [Period]) -> Frame {
-  claim if averaged.is_empty() and result.recorded is some(span) {
-    facts.is_recorded_span(span, points)
+  claim if result.recorded is some(span) {
+    if averaged.is_empty() {
+      facts.is_recorded_span(span, points)
+    } else {
+      facts.is_recorded_span(span, averaged) and facts.spans_every_value(span, averaged, points)
+    }
   }
 
   if averaged.is_empty() {
@@ -149,8 +157,14 @@ fn Standing.outweighs(self, other: Standing) -> Bool {
 }
 
 // Whether it's a stretch that leaves out some of the recorded values.
-pub spec fn is_partial(fact: Fact, points: [Point]) -> Bool {
-  fact is :stretch(trend)
-    and series.has_no_gap(points, trend.stretch.start, trend.stretch.end)
-    and not facts.is_recorded_span(trend.stretch, points)
+pub spec fn is_partial(fact: Fact, points: [Point], averaged: [Period]) -> Bool {
+  if averaged.is_empty() {
+    fact is :stretch(trend)
+      and series.has_no_gap(points, trend.stretch.start, trend.stretch.end)
+      and not facts.is_recorded_span(trend.stretch, points)
+  } else {
+    fact is :stretch_of_averages(trend)
+      and series.has_no_gap(averaged, trend.stretch.start, trend.stretch.end)
+      and not facts.spans_every_value(trend.stretch, averaged, points)
+  }
 }

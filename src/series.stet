@@ -25,8 +25,19 @@ pub fn missing_positions<V>(points: [Point<V>]) -> List<Size> {
   positions_where(points, point => point.value is none)
 }
 
+// From `start` up to `end`, which isn't included.
+pub fn positions_between(start: Size, end: Int) -> List<Size> {
+  claim is_ascending(result)
+  claim every position in result { start <= position < end }
+  claim every position in start..end { result.has(position) }
+
+  List.filled_by(end - start, offset => Size(start + offset))
+}
+
 // Whether any two recorded values differ.
 pub fn varies<V: Quantity>(points: [Point<V>]) -> Bool {
+  claim if all_finite(points) { result == has_different_values(points) }
+
   bounds(points) is some((lowest, highest)) and lowest.is_below(highest)
 }
 
@@ -86,6 +97,14 @@ fn positions_where<V>(points: [Point<V>], matches: fn(Point<V>) -> Bool) -> List
 pub spec fn all_finite<V: Quantity>(points: [Point<V>]) -> Bool {
   every point in points {
     if point.value is some(value) { value.is_finite() }
+  }
+}
+
+pub spec fn has_different_values<V: Quantity>(points: [Point<V>]) -> Bool {
+  any first in points {
+    any second in points {
+      first.value is some(low) and second.value is some(high) and low.is_less_than(high)
+    }
   }
 }
 

@@ -21,9 +21,7 @@ data Advance { position: Size, worst: Size }
 
 pub fn Stretch.steps(self) -> Int { @end - @start }
 
-pub fn Stretch.positions(self) -> List<Size> {
-  List.filled_by(@steps() + 1, offset => Size(@start + offset))
-}
+pub fn Stretch.positions(self) -> List<Size> { series.positions_between(@start, @end + 1) }
 
 // Every step from one recorded value to the next belongs to one stretch. No stretch crosses a gap.
 pub fn divide<V: Quantity>(points: [Point<V>], thresholds: Thresholds) -> List<Stretch> {
@@ -64,7 +62,7 @@ fn direction_at<V: Quantity>(points: [Point<V>], from: Size, to: Size) -> Direct
 }
 
 fn steady_from<V: Quantity>(points: [Point<V>], start: Size) -> Stretch {
-  proved require takes_step(points, start, :flat)
+  proved require all_finite(points), takes_step(points, start, :flat)
 
   claim result.start == start and result.is_part_of(points)
 
@@ -151,7 +149,7 @@ fn advance_from<V: Quantity>(
 
   claim is_advance(result, start, direction, points)
 
-  if start + 1 == points.size { return none }
+  if points[start].value is none or start + 1 == points.size { return none }
   var advance = Advance { position: start + 1, worst: start }
   while (try direction_at(points, start, advance.position)) != direction {
     invariant start < advance.position < points.size
