@@ -38,14 +38,40 @@ Data is missing for March. [2]
 
 Give the points in order, with `value: none` for each one that's missing. Labels are only text, so a point that you leave out can't be noticed. They may repeat, and are used as given, so only a sentence's `positions` then tell those points apart.
 
-`describe` fails with a `Problem` for a NaN or an infinity, a blank label, or thresholds that are negative or out of order. If there are none of those, it fails with `blank_wording` for a blank `subject`, `rose`, `fell` or `held_steady`, or an `opening_subject` that's given but blank, even if no sentence would use it. That names the first blank one, in this order.
+`describe` fails with a `Problem` for a NaN or an infinity, a blank label, or thresholds that are negative or out of order. If there are none of those, it fails with `blank_wording` for a blank `subject`, `rose`, `fell` or `held_steady`, or an `opening_subject` that's given but blank, even if no sentence would use it. That names the first blank one, in this order. Last, if any point names a period, it fails with `blank_period` for the first position whose period is blank or absent.
+
+## Periods
+
+A noisy series is better told by its averages. Give each point a `period`, and neighbors with exactly the same name are averaged together. A period can be of any length, and a name that comes back later starts a new one.
+
+```stet
+visits = [40, 44, 42, 46, 41, 15, 10, 61, 66, 64, 70, 63, 21, 12]
+points = List.filled_by(visits.size, day => Point {
+  label: "{4 + day} Jan",
+  value: F64(visits[day]),
+  period: "the week of {4 + day / 7 * 7} Jan",
+})
+
+options = Options { wording: Wording { subject: "visits", is_plural: true, preposition: "on" } }
+Console.print(narrate.describe(points, options).text())
+```
+
+```text
+Visits rose sharply, by 50%, from an average of 34 in the week of 4 Jan to an average of 51 in the week of 11 Jan. They were highest on 14 Jan, at 70, and lowest on 10 Jan, at 10.
+```
+
+**A period whose points were left out is averaged as given.** A last week with only its weekdays so far is compared with full weeks, and nothing warns you. Give the rest as `value: none`. A period with any missing point has no average and is a gap, and the sentence on missing data names it.
+
+Changes are then between averages, and the extremes are still those of single points. Equal averages may hide variation, so they read "averaged 20 in each period from Jan to Feb", and never "held steady". If no two recorded values differ, periods change nothing.
+
+Averages have facts of their own, so they can't be mistaken for recorded values: `overall_of_averages` and `stretch_of_averages` hold an `AverageTrend`, and `equal_averages` holds a list. Each `Average` has its `period`, its `count` of points, the position where they `start`, and their exact `total()`, as text such as "16" or "-0.25". An `AverageTrend`'s `stretch` counts periods. For the points, use the sentence's `positions`, which has every point of the periods that it spans, lists or counts.
 
 ## Options
 
 | Option | Default | What it sets |
 |-|-|-|
 | `max_sentences` | 4 | The most sentences to write. There are fewer if there's less to say. |
-| `wording` | "the value" | `subject`, `opening_subject`, `is_plural`, the verbs `rose`, `fell` and `held_steady`, the adverbs `slightly` and `sharply`, the `preposition` before a label, and `max_labels`, how many ties or gaps are named (3) before the rest are counted. A blank adverb or preposition is left out. |
+| `wording` | "the value" | `subject`, `opening_subject`, `is_plural`, the verbs `rose`, `fell` and `held_steady`, the adverbs `slightly` and `sharply`, the `preposition` before a label, the `period_preposition` before a period's name, and `max_labels`, how many ties, gaps or periods are named (3) before the rest are counted. A blank adverb or preposition is left out. |
 | `thresholds` | 5% and 20% | `slight_below` and `sharp_from`. With `measure: :amount` they're in the series' units, which you'll want if it reaches zero or goes below it. |
 | `unit` | bare numbers | `prefix`, `suffix`, `singular_suffix`, and the fewest decimal `places` to round to. Set `places` for computed values, which otherwise show all their digits. |
 | `change_unit` | none | Tells changes as amounts of this unit, such as degrees or percentage points, in place of percentages and multiples. |
@@ -63,6 +89,12 @@ The series is divided into stretches that rise, fall or hold exactly steady. A g
 
 The best are then told in reading order: the overall change, the stretches, the extremes and the gaps.
 
+With periods, the changes are found and ranked in the same way, as if each period were one point with its average as its value. There are three differences:
+
+- If a period with no average holds a recorded value, there's no overall change, and no stretch ranks first.
+- If the averages are all equal and no one stretch covers them, "averaged 20 in Jan and Mar" ranks first and is told first.
+- The extremes never come last.
+
 A value means the decimal that it prints as, and arithmetic on it is exact, so 0.1 to 0.3 has tripled and 100 to 199.999 hasn't doubled.
 
 ## Rounding
@@ -74,6 +106,8 @@ A rounded number says "about". If the unit has `places`, every value that a desc
 - The figures beside "doubled", "tripled", "quadrupled" or "halved" bear it out. The larger divided by the smaller, rounded to one place, is 2.0, 3.0, 4.0 or 2.0.
 
 Only the values in the chosen sentences count, and one close pair lengthens them all.
+
+An average that's shown counts as a value. Where averages are in use, a `unit` or `change_unit` with no `places` counts as asking for as many as the recorded value that has the most.
 
 Percentages, and amounts of a `change_unit`, come from the unrounded values, so the figures beside them needn't bear them out.
 
@@ -91,23 +125,30 @@ These are claims of `describe`, for every input. They hold of the fact behind ea
 - The positions that are called missing are exactly those that are.
 - The sentence's `positions` are exactly those of the points that its fact is about, in order and once each.
 
+These hold where the points name periods:
+
+- Averages are in use just if two recorded values differ. Then no change is told between single points, and otherwise no average is told.
+- Each period is a whole run of neighbors with the same name. It has no average just if one of its points is missing. Otherwise its average is exactly the total of all its points over their number.
+- All that's claimed above of a change or a stretch holds between averages too, with periods in place of points. None crosses a missing point, and an overall change spans every recorded value.
+- Averages that are listed as equal are all the averages there are, and are equal.
+
 And these hold of the facts that are chosen:
 
 - There are never more than you asked for, and there's at least one unless you asked for none.
 - None is told twice, and no two stretches share a step.
-- If there are fewer than you asked for, they cover every step between two recorded neighbors, any missing data, and the extremes if any values differ.
-- If one is a stretch over just some of the recorded values, then any missing data is told too.
+- If there are fewer than you asked for, they cover every step between two recorded neighbors (or two neighboring averages, where those are in use), any missing data, and the extremes if any values differ.
+- If one is a stretch, of values or of averages, over just some of the recorded values, then any missing data is told too.
 
 It's also proved that `describe` refuses exactly the input listed above, and never loops forever.
 
-Of the rounding, only the search is proved. Given pairs of numbers, it finds the fewest places at which they all pass its test, or stops where nothing is rounded. Choosing the pairs, and that test, are only tested.
+Of the rounding, only the search is proved. Given pairs of numbers, it finds the fewest places at which they all pass its test, or stops at a limit. Choosing the pairs, that test, and that the limit is always enough are only tested.
 
-The proofs stop in three places. They say nothing of a sentence's `text`. Those about multiples and thresholds start from each number's decimal, and reading that from a float is only tested. And they don't rule out a panic. Indexes and arithmetic that the compiler can't prove safe are checked at run time.
+The proofs stop in three places. They say nothing of a sentence's `text`. Those about multiples, thresholds and averages start from each number's decimal, and reading that from a float is only tested. And they don't rule out a panic. Indexes and arithmetic that the compiler can't prove safe are checked at run time.
 
 ## What's only tested
 
-- **The words,** including "then", units, rounding, and the figures of percentages and amounts. tests/reader.tests reads the finished sentences back and checks them against the data, for thousands of series, with varied thresholds, units, wording and sentence limits. tests/figures.tests checks the rounding of whole descriptions against a plain model. tests/typography.tests checks spaces and periods.
-- **Which setbacks stay inside a stretch, when there's an overall change or a constant value to tell, the rest of the ranking, and the reading order.** tests/choice.tests compares those with a plain model of "How it chooses", at every sentence limit.
+- **The words,** including "then", units, rounding, and the figures of percentages and amounts. tests/reader.tests reads the finished sentences back and checks them against the data, for thousands of series, with varied thresholds, units, wording and sentence limits. tests/figures.tests checks the rounding of whole descriptions against a plain model. tests/typography.tests checks spaces and full stops. tests/averages.tests checks that changes between averages read as those between values do, and the text of each `total()`. tests/periods.tests has examples of the other sentences about periods.
+- **Which setbacks stay inside a stretch, when there's an overall change, a constant value or a list of equal averages to tell, the rest of the ranking, and the reading order.** tests/choice.tests compares those with a plain model of "How it chooses", at every sentence limit.
 - **Which `Problem` a refusal gives.**
 - **What an importer can call.** test/importer.sh checks the list, in which only `describe` makes facts.
-- **Size.** test/large.stet describes a million points. That takes one to three seconds for everyday values. Exact arithmetic on values such as 1e-300 is slower, and took up to 17 seconds. The script also writes descriptions of 100,000 sentences, which take under a second for everyday values, and took up to 5 seconds for values of every magnitude.
+- **Size.** test/large.stet describes a million points. That takes one to three seconds for everyday values. Exact arithmetic on values such as 1e-300 is slower, and took up to 17 seconds. A million points in weeks take about a second, and took up to 10 seconds for values of every magnitude. The script also writes descriptions of 100,000 sentences, which take under a second for everyday values, and took up to 5 seconds for values of every magnitude.

@@ -1,4 +1,5 @@
-// Describes three charts: as a text alternative, as a headline, and with the evidence shown.
+// Describes four charts: as a text alternative, as a headline, by the averages of its weeks, and
+// with the evidence shown.
 import narrate { Options, Point, Thresholds, Unit, Wording }
 
 fn labeled(labels: Str, values: [F64?]) -> List<Point> {
@@ -34,6 +35,19 @@ fn weather_headline() -> Text {
   narrate.describe(points, options).text()
 }
 
+// Each week ends on a quiet Sunday, so the first and last days alone would show a fall.
+fn visits_by_week() -> Text {
+  visits = [40, 44, 42, 46, 41, 15, 10, 61, 66, 64, 70, 63, 21, 12]
+  points = List.filled_by(visits.size, day => Point {
+    label: "{4 + day} Jan",
+    value: F64(visits[day]),
+    period: "the week of {4 + day / 7 * 7} Jan",
+  })
+
+  options = Options { wording: Wording { subject: "visits", is_plural: true, preposition: "on" } }
+  narrate.describe(points, options).text()
+}
+
 fn print_traffic_with_evidence() {
   points = labeled("Monday Tuesday Wednesday Thursday Friday Saturday Sunday", [
     0.0,
@@ -57,5 +71,6 @@ fn print_traffic_with_evidence() {
 fn main() {
   Console.print("{sales_alt_text()}\n")
   Console.print("{weather_headline()}\n")
+  Console.print("{visits_by_week()}\n")
   print_traffic_with_evidence()
 }
