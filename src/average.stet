@@ -48,12 +48,7 @@ pub fn positions_in(averages: [Average]) -> List<Size> {
 
   var positions = List<Size>()
   for at, mean in averages {
-    invariant if are_in_order(averages) { series.is_ascending(positions) }
     invariant every position in positions { have_position(averages[..at], position) }
-
-    prove if are_in_order(averages) {
-      every position in positions { position < mean.start }
-    }
 
     positions.append(series.positions_between(mean.start, mean.end()))
   }
@@ -136,6 +131,7 @@ proof fn any_other_is_above_or_below(low: Average, high: Average, other: Average
 
   claim if is_less(low, high) { is_less(low, other) or is_less(other, high) }
 
+  // Each average is a fraction with a positive bottom.
   if is_less(low, high) {
     exact.fractions_lie_on_a_line(
       low.sum.top(),

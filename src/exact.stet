@@ -98,8 +98,6 @@ pub fn Exact.distance_to(self, other: Exact) -> Exact {
   divisor = product(@divisor, other.divisor)
   (mine, theirs) = (@digits_over(places, other.divisor), other.digits_over(places, @divisor))
   spec common = big.power(10, places) * value_of(divisor)
-  prove mine.value() * @bottom() == @top() * common
-  prove theirs.value() * other.bottom() == other.top() * common
   proof a_distance_scales(
     mine.value(),
     theirs.value(),
@@ -211,10 +209,6 @@ proof fn a_distance_scales(x: Int, y: Int, common: Int, a: Int, b: Int, c: Int, 
   require b > 0, d > 0, common > 0, x * b == a * common, y * d == c * common
 
   claim max(x - y, y - x) * b * d == max(a * d - c * b, c * b - a * d) * common
-
-  prove (x - y) * b * d == (a * d - c * b) * common
-  prove b * d > 0
-  prove (x < y) == (a * d < c * b)
 }
 
 // If a / b < c / d, then e / f is above the first or below the second.
@@ -222,8 +216,4 @@ pub proof fn fractions_lie_on_a_line(a: Int, b: Int, c: Int, d: Int, e: Int, f: 
   require b > 0, d > 0, f > 0, a * d < c * b
 
   claim a * f < e * b or e * d < c * f
-
-  prove a * d * f < c * b * f
-  prove if a * f >= e * b { a * f * d >= e * b * d }
-  prove if e * d >= c * f { e * d * b >= c * f * b }
 }

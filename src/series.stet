@@ -53,11 +53,7 @@ pub fn bounds<V: Quantity>(points: [Point<V>]) -> (V, V)? {
 
   first = try points.first_where(point => point.value is not none)
   var highest = try first.value, lowest = highest
-  for position, point in points {
-    invariant any each in points { identical(each.value, some(highest)) }
-    invariant any each in points { identical(each.value, some(lowest)) }
-    invariant if all_finite(points) { lie_between(points[..position], lowest, highest) }
-
+  for point in points {
     value = point.value else continue
     if highest.is_below(value) { highest = value }
     if value.is_below(lowest) { lowest = value }

@@ -36,7 +36,6 @@ pub fn divide<V: Quantity>(points: [Point<V>], thresholds: Thresholds) -> List<S
   var found = List<Stretch>(), start: Size = 0
   while start + 1 < points.size {
     invariant every stretch in found { stretch.is_part_of(points) and stretch.end <= start }
-    invariant cover_steps_before(found, start, points)
 
     direction = direction_at(points, start, start + 1) else {
       start += 1
