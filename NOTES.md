@@ -1,7 +1,7 @@
 # Notes
 
 ## Open questions
-- **Should "averaged 20 in Jan" be the headline when another period holds values but has no average?** Take [10, 30] [500, missing] in one sentence. The ticket on periods says that equal averages with no one stretch over them rank first, and also that a headline mustn't pass over such values in silence. It spells that out only for overall changes and stretches, so the first rule is followed, and the headline is "The value averaged 20 in Jan." The 500 is told from the second sentence on.
+- **What should a shortened number do where one decimal place would mislead?** The ticket on shortening asks for one place. But 1,210,000 and 1,240,000 would then both be "about 1.2 million", against rule 8, and 1,240,000 would have "doubled from about 1.2 million to about 2.5 million", against rule 9. The ticket names neither rule, so both are kept. In just those descriptions, the shortened values all get the fewest places that will do: "doubled from 1.24 million to 2.48 million". Very close values then get long, as in "1.000001 million". They could be written in full instead.
 
 ## Rules that must always hold
 1. What's called highest or lowest really is, and if other points tie with it, I'm told.
@@ -17,6 +17,8 @@
 11. An average is exactly that of all the points in its period, and is never passed off as a recorded value.
 12. All that I can trust of a change between values, I can trust of a change between averages. An average that's shown counts as a value in rules 8 and 9.
 13. Without periods, or if no two recorded values differ, nothing is averaged, and a description is what the points alone would give.
+14. A shortened number is the true one, correctly rounded, and says "about" just if it isn't exact.
+15. Shortening never changes which facts are told, their data or their positions.
 
 ## Other rules
 - A multiple's word is only for the exact multiple. There's no "more than doubled".
@@ -30,8 +32,13 @@
 - "Then" only joins two stretches that touch.
 - A series with no values gets one sentence that says so. If it has no points either, that sentence has no positions.
 - Averages are in use whenever the points name periods and two recorded values differ, even if no average is shown or no period has one. A unit with no `places` then takes them from all the recorded values, including those in a period with no average.
-- A period with no average is a gap. If it holds a recorded value, there's no overall change, and no stretch ranks first.
+- A period with no average is a gap. If it holds a recorded value, there's no overall change, no stretch ranks first, and a list of equal averages ranks just after the missing data, though it's still told first.
 - Between averages, a setback's length and the series' length are counted in periods.
 - "Averaged 20 in Jan, Feb and Apr" names each period by itself, as ties are named. Only periods with no average are named together.
 - "In each period" keeps its "in" whatever `period_preposition` is, and doesn't use `held_steady`.
 - Only `describe` makes a `Change` or an `Average`. The other functions that an importer can call just read what they're given.
+- With `shortens`, a value, an average or an amount of a million or more, of either sign, is written in millions, billions or trillions. Its true size decides, so 999,999.6 with no places is "about 1,000,000".
+- For rule 8, "1,000,000" and "1 million" are the same figure. It's the number in full that gets more places, until it differs from the other at one place.
+- Two close shortened values never add places to the numbers in full. But a recorded value of any size counts where a unit takes its places from the recorded values.
+- A shortened figure drops all of its final zeros after the point, however many places it has. A shortened amount never has more than one place.
+- Any Unicode space at the start of a suffix, such as a no-break one, serves as the space after "million". An empty suffix gets none.
