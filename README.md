@@ -92,7 +92,7 @@ The best are then told in reading order: the overall change, the stretches, the 
 With periods, the changes are found and ranked in the same way, as if each period were one point with its average as its value. There are three differences:
 
 - If a period with no average holds a recorded value, there's no overall change, and no stretch ranks first.
-- If the averages are all equal and no one stretch covers them, "averaged 20 in Jan and Mar" ranks first and is told first.
+- If the averages are all equal and no one stretch covers them, "averaged 20 in Jan and Mar" is told first. It ranks first too, unless a period with no average holds a recorded value. Then it ranks just after the missing data.
 - The extremes never come last.
 
 A value means the decimal that it prints as, and arithmetic on it is exact, so 0.1 to 0.3 has tripled and 100 to 199.999 hasn't doubled.

@@ -9,10 +9,17 @@ import ./series { Point }
 import ./stretches { Stretch }
 
 // From the most important to the least.
-type Tier = headline | extremes | caveat | detail | repetition
+type Tier = headline | extremes | caveat | partial_summary | detail | repetition
 
 // The box that a chart of the series would fill, or a chart of its averages if they're in use.
-data Frame { width: Int, height: Exact, recorded: Stretch?, is_averaged: Bool }
+data Frame {
+  width: Int,
+  height: Exact,
+  recorded: Stretch?,
+  is_averaged: Bool,
+  // Whether a period with no average holds a recorded value.
+  omits_values: Bool = false,
+}
 
 // Within a tier, the heavier fact wins, and then the one that starts later.
 data Standing { tier: Tier, weight: Exact = Exact.whole(0), start: Size = 0 }
@@ -101,7 +108,10 @@ fn standing_of(fact: Fact, frame: Frame) -> Standing {
         and fact.positions() == [span.start, span.end]
       Standing { tier: if is_told { :repetition } else { :extremes } }
     }
-    :constant(_) | :equal_averages(_) | :no_data(_) => Standing { tier: :headline }
+    :equal_averages(_) => Standing {
+      tier: if frame.omits_values { :partial_summary } else { :headline },
+    }
+    :constant(_) | :no_data(_) => Standing { tier: :headline }
     :missing(_) => Standing { tier: :caveat }
   }
 }
@@ -143,7 +153,14 @@ fn Frame.around(points: [Point], averaged: [Period]) -> Frame {
     Frame { width: points.size - 1, height: range_of(points), recorded, is_averaged: false }
   } else {
     recorded = facts.averaged_span(points, averaged)
-    Frame { width: averaged.size - 1, height: range_of(averaged), recorded, is_averaged: true }
+    covered = averaged.sum(period => period.value?.count else 0)
+    Frame {
+      width: averaged.size - 1,
+      height: range_of(averaged),
+      recorded,
+      is_averaged: true,
+      omits_values: covered < points.count(point => point.value is not none),
+    }
   }
 }
 

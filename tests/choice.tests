@@ -42,7 +42,7 @@ fn Model.candidates(self) -> List<Candidate> {
   if low < high {
     holders = recorded.filter(at => @value(at) == low or @value(at) == high)
     is_repetition = is_whole and holders == [first, last]
-    found.push(candidate(:extremes, holders, tier: if is_repetition { 5 } else { 2 }))
+    found.push(candidate(:extremes, holders, tier: if is_repetition { 6 } else { 2 }))
   } else if not is_whole or parts.is_empty() {
     found.push(candidate(:constant, recorded, tier: 1))
   }
@@ -74,7 +74,12 @@ fn Model.candidates_with_periods(self) -> List<Candidate> {
     kind = each.told.kind
     if kind is :extremes | :missing | :no_data or (kind == :overall and has_strays) { continue }
     told = Told { kind, positions: each.told.positions.flat_map(index => @periods[index]) }
-    tier = if kind == :stretch and has_strays { 4 } else { each.tier }
+    tier = match kind {
+      :constant if has_strays => 4
+      :stretch if has_strays => 5
+      else => each.tier
+    }
+
     found.push(Candidate { ..each, told, tier })
   }
 
@@ -91,7 +96,7 @@ fn Model.trend(self, kind: Kind, start: Int, end: Int, range: Int) -> Candidate 
   is_whole = end - start + 1 == @values.count(value => value is not none)
   Candidate {
     told: Told { kind, positions: span(start, end) },
-    tier: if is_whole and height * 2 >= range { 1 } else { 4 },
+    tier: if is_whole and height * 2 >= range { 1 } else { 5 },
     // This is height / range + steps / all steps, with the fractions cleared.
     score: height * (@values.size - 1) + (end - start) * max(range, 1),
     start,
@@ -219,6 +224,12 @@ test "the model's facts are chosen for every short series, in every set of perio
       compare_with(Model { values, slight_below: 2, measure: :amount, periods })
     }
   }
+}
+
+test "the model's facts are chosen where equal averages compete with steady spells" {
+  values: List<Int?> = [0, 4, 2, each(none, 2, 9), none, 2, 2, each(none, 9), none]
+  periods: List<List<Int>> = [[0, 1], [2], [3, 4], [5], [6], [7, 8]]
+  compare_with(Model { values, slight_below: 2, measure: :amount, periods })
 }
 
 // Gaps are likelier at the two ends, where they don't rule out an overall change by themselves.

@@ -109,7 +109,7 @@ test "a single period's average is told first, with the data behind it" {
 }
 
 test "equal averages that a gap parts are listed, and the rest are counted" {
-  parted: List<List<F64?>> = [[10.0, 30.0], [99.0, none], [20.0]]
+  parted: List<List<F64?>> = [[10.0, 30.0], [none, none], [20.0]]
   expect headline(parted) == "The value averaged 20 in Jan and Mar."
 
   terse = Options { wording: Wording { max_labels: 2, period_preposition: "during" } }
@@ -117,6 +117,23 @@ test "equal averages that a gap parts are listed, and the rest are counted" {
     == "The value averaged 20 during Jan, Mar and 1 other period."
   expect headline(parted + [[20.0], [20.0]], terse).ends_with(" Jan, Mar and 2 other periods.")
   expect positions(parted + [[20.0], [20.0]])[0] == [0, 1, 4, 5, 6]
+}
+
+test "equal averages that pass over a value rank after the missing data, but are told first" {
+  periods: List<List<F64?>> = [[10.0, 30.0], [500.0, none]]
+  extremes = "was highest on 1 Feb, at 500, and lowest on 1 Jan, at 10."
+  missing = "Data is missing for 2 Feb, so there is no average for Feb."
+  expect headline(periods) == "Among the recorded values, the value {extremes}"
+  expect paragraph(periods, Options { ..usual, max_sentences: 2 })
+    == "Among the recorded values, the value {extremes} {missing}"
+  expect paragraph(periods, Options { ..usual, max_sentences: 3 })
+    == "The value averaged 20 in Jan. Among the recorded values, it {extremes} {missing}"
+
+  // They still rank above the steady spell from Mar to May.
+  parted: List<List<F64?>> = [[10.0, 30.0], [99.0, none], [20.0], [20.0], [20.0]]
+  expect paragraph(parted, Options { ..usual, max_sentences: 3 })
+    .starts_with("The value averaged 20 in Jan, Mar, Apr and 1 other period. Among ")
+  expect positions(parted)[0] == [0, 1, 4, 5, 6]
 }
 
 test "a period with a missing point is a gap, and is named" {
