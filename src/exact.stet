@@ -26,6 +26,10 @@ pub fn Exact.of(value: F64) -> Exact {
 
 pub fn Exact.whole(number: Int) -> Exact { Exact { digits: Integer.from_int(number), places: 0 } }
 
+pub fn Exact.power_of_ten(zeros: Size) -> Exact {
+  Exact { digits: shifted(Integer.from_int(1), zeros), places: 0 }
+}
+
 pub fn Exact.sum(decimals: [Exact]) -> Exact {
   require decimals.all(number => number.divisor is none)
 
@@ -83,6 +87,10 @@ pub fn Exact.is_below(self, other: Exact) -> Bool { @compare(other) < 0 }
 // Returns -1, 0 or 1, as this number is less than, equal to or greater than the other.
 pub fn Exact.compare(self, other: Exact) -> Int {
   @times_bottom_of(other).compare(other.times_bottom_of(self))
+}
+
+pub fn Exact.abs(self) -> Exact {
+  Exact { digits: @digits.abs(), places: @places, divisor: @divisor }
 }
 
 pub fn Exact.plus(self, other: Exact) -> Exact {

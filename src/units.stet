@@ -1,6 +1,9 @@
 // Writes a number with its unit.
 
 import ./exact { Exact }
+import ./scales
+
+const usual_short_places = 1
 
 pub data Unit {
   prefix: Text = "",
@@ -11,6 +14,8 @@ pub data Unit {
   // The fewest decimal places to round to. With none, a number has all of its digits, unless
   // averages are in use. Then it's as many as the recorded value that has the most.
   places: u8? = none,
+  // Writes a million or more as in "about 3.5 million". `places` is then only for smaller numbers.
+  shortens: Bool = false,
 }
 
 // Two numbers whose figures a reader will compare. Beside a word such as "doubled", it isn't enough
@@ -20,6 +25,8 @@ data Pair { smaller: Exact, larger: Exact, must_keep_ratio: Bool = false }
 internal fn Unit.places_or(self, default_places: Size?) -> Size? {
   if @places is some(places) { Size(places) } else { default_places }
 }
+
+fn Unit.would_shorten(self, number: Exact) -> Bool { @shortens and scales.is_large(number) }
 
 // Writes the size of a change, with enough places that it doesn't look like zero.
 pub fn write_amount(amount: Exact, unit: Unit, default_places: Size? = none) -> Text {
@@ -110,8 +117,9 @@ fn Pair.is_clear_at(self, places: Size) -> Bool {
   not low.is_zero() and high.divided_by(low, places: 1).equals(true_ratio)
 }
 
-// A number that had to be rounded begins with "about". Only a decimal can do without places.
+// Only a decimal can do without places.
 pub fn write(number: Exact, places: Size?, unit: Unit) -> Text {
+  if unit.would_shorten(number) { return write_shortened(number, usual_short_places, unit) }
   shown = number.rounded(places else number.places)
   figure = if places is none {
     shown.unsigned_text().without_trailing_zeros()
@@ -119,8 +127,21 @@ pub fn write(number: Exact, places: Size?, unit: Unit) -> Text {
     shown.unsigned_text()
   }
 
+  suffix = if figure == "1" { unit.singular_suffix else unit.suffix } else { unit.suffix }
+  "{before_figure(number, shown, unit)}{figure}{suffix}"
+}
+
+fn write_shortened(number: Exact, places: Size, unit: Unit) -> Text {
+  shown = scales.shortened(number, places)
+  space = if unit.suffix.chars.first() is some(first) and not first.is_space() { " " } else { "" }
+
+  // The word goes by the rounded number, so 999.96 million is "about 1 billion".
+  "{before_figure(number, shown, unit)}{scales.unsigned_text(shown)}{space}{unit.suffix}"
+}
+
+// As in "about -$". Only a number that had to be rounded says "about".
+fn before_figure(number: Exact, shown: Exact, unit: Unit) -> Text {
   hedge = if shown.equals(number) { "" } else { "about " }
   sign = if shown.digits.negative { "-" } else { "" }
-  suffix = if figure == "1" { unit.singular_suffix else unit.suffix } else { unit.suffix }
-  "{hedge}{sign}{unit.prefix}{figure}{suffix}"
+  "{hedge}{sign}{unit.prefix}"
 }

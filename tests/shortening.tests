@@ -1,0 +1,83 @@
+// Describes series in millions, billions and trillions.
+import narrate { Options, Unit, Wording }
+import ../src/samples { daily, monthly }
+
+const bare = Unit { shortens: true }
+const dollars = Unit { prefix: "$", shortens: true }
+
+fn paragraph(values: [F64?], unit: Unit = bare) -> Text {
+  narrate.describe(monthly(values), Options { unit }).text()
+}
+
+fn headline(values: [F64?], unit: Unit = bare, change_unit: Unit? = none) -> Text {
+  narrate.describe(monthly(values), Options { max_sentences: 1, unit, change_unit }).text()
+}
+
+fn in_periods(periods: [List<F64?>]) -> Text {
+  options = Options { unit: bare, wording: Wording { preposition: "on" } }
+  narrate.describe(daily(periods), options).text()
+}
+
+fn alone(value: F64, unit: Unit = bare) -> Text {
+  headline([value], unit)
+    .trim_prefix("The value stood at ")
+    .trim_suffix(" in Jan, the only recorded value.")
+}
+
+test "large values are shortened in every sentence" {
+  expect paragraph([1_234_567.89, 2_345_678.12, 3_456_789.5], dollars)
+    == "The value rose sharply, by about 180%, "
+      + "from about $1.2 million in Jan to about $3.5 million in Mar. "
+      + "It was highest in Mar, at about $3.5 million, and lowest in Jan, at about $1.2 million."
+}
+
+test "a number under a million is written in full, and only it has the unit's places" {
+  visits = Unit { suffix: " visits", singular_suffix: " visit", places: 0, shortens: true }
+  expect headline([849_999.6, 1e6], visits)
+    == "The value rose by about 17.6% from about 850,000 visits in Jan to 1 million visits in Feb."
+  expect alone(999_999.6, visits) == "about 1,000,000 visits"
+  expect headline([5.0, 2e6], Unit { ..dollars, places: 2 })
+    .ends_with(" from $5.00 in Jan to $2 million in Feb.")
+}
+
+test "a tie rounds away from zero, and a figure that reaches 1,000 takes the next word" {
+  expect headline([-2_450_000.0, 999_960_000.0], dollars)
+    == "The value rose from about -$2.5 million in Jan to about $1 billion in Feb."
+  expect [2_449_999.99, 999_949_999.0, -999_950_000.0, 9.9995e11].map(value => alone(value))
+    == ["about 2.4 million", "about 999.9 million", "about -1 billion", "about 1 trillion"]
+}
+
+test "there's no word after trillion" {
+  expect headline([7.5e14, 1.5e15], Unit { suffix: "kg", shortens: true })
+    == "The value doubled from 750 trillion kg in Jan to 1,500 trillion kg in Feb."
+  expect alone(9.9996e14) == "about 1,000 trillion"
+  expect alone(1e300) == "1{",000".repeat(96)} trillion"
+}
+
+test "any space will do before a suffix" {
+  expect alone(2e6, Unit { suffix: "\u{a0}kg", shortens: true }) == "2 million\u{a0}kg"
+}
+
+test "a percentage is never shortened" {
+  expect headline([100.0, 5e6])
+    == "The value rose sharply, by 4,999,900%, from 100 in Jan to 5 million in Feb."
+}
+
+test "a change's unit decides for its own amounts" {
+  in_full = Unit { prefix: "$" }
+  ends = "from $2 million in Jan to about $5.3 million in Feb."
+  expect headline([2e6, 5.25e6], dollars, change_unit: dollars)
+    == "The value rose sharply, by about $3.3 million, {ends}"
+  expect headline([2e6, 5.25e6], dollars, change_unit: in_full)
+    == "The value rose sharply, by $3,250,000, {ends}"
+  expect headline([2e6, 5.25e6], in_full, change_unit: Unit { ..dollars, places: 2 })
+    == "The value rose sharply, by about $3.3 million, from $2,000,000 in Jan to $5,250,000 in Feb."
+  expect headline([2e6, 2.5e6], dollars, change_unit: dollars).contains(" by $500,000, ")
+}
+
+test "averages are shortened too" {
+  expect in_periods([[9e5, 1.5e6], [4e6, 2e6, 4e6]])
+    == "The value rose sharply, by about 177.8%, "
+      + "from an average of 1.2 million in Jan to an average of about 3.3 million in Feb. "
+      + "It was highest on 1 Feb and 3 Feb, tied at 4 million, and lowest on 1 Jan, at 900,000."
+}
