@@ -8,6 +8,8 @@ table Scale | zeros: Size {
   trillion  | 12
 }
 
+pub const most_zeros = Scale.trillion.zeros
+
 fn Scale.size(self) -> Exact { Exact.power_of_ten(@zeros) }
 
 // The largest that the number reaches, whatever its sign.

@@ -8,7 +8,7 @@ import ./periods { Period }
 import ./quantity { Quantity }
 import ./series { Extremes, Level, Point }
 import ./stretches { Stretch }
-import ./units { Unit }
+import ./units { Places, Unit }
 import ./wording {
   Wording, capitalized, list_averaged, list_points, list_runs, with_period, with_preposition,
 }
@@ -20,7 +20,7 @@ pub data Writer {
   unit: Unit,
   change_unit: Unit?,
   // What every value in the paragraph is rounded to, which may be more than the unit asks for.
-  places: Size?,
+  places: Places,
   // What a `change_unit` with no places of its own asks for.
   default_places: Size?,
 }
@@ -36,8 +36,8 @@ pub fn default_places(points: [Point], averaged: [Period]) -> Size? {
 }
 
 // The places for a paragraph that tells these facts.
-pub fn places_for(told: [Fact], unit: Unit, change_unit: Unit?, by_default: Size?) -> Size? {
-  fewest = try unit.places_or(by_default)
+pub fn places_for(told: [Fact], unit: Unit, change_unit: Unit?, by_default: Size?) -> Places {
+  if unit.places_or(by_default) is none and not unit.shortens { return Places {} }
   var values = List<F64>(), averages = List<Exact>(), multiples = List<(Exact, Exact)>()
   for fact in told {
     match fact {
@@ -56,7 +56,7 @@ pub fn places_for(told: [Fact], unit: Unit, change_unit: Unit?, by_default: Size
     }
   }
 
-  units.places_for(values, averages, multiples, fewest)
+  units.places_for(values, averages, multiples, unit, by_default)
 }
 
 fn ends_of_multiple<V: Quantity>(change: Change<V>, change_unit: Unit?) -> (Exact, Exact)? {

@@ -18,41 +18,77 @@ pub data Unit {
   shortens: Bool = false,
 }
 
+// What numbers are rounded to. With no places, one that's written in full has all of its digits.
+pub data Places { in_full: Size? = none, shortened: Size = usual_short_places }
+
 // Two numbers whose figures a reader will compare. Beside a word such as "doubled", it isn't enough
 // that they differ.
-data Pair { smaller: Exact, larger: Exact, must_keep_ratio: Bool = false }
+data Pair {
+  smaller: Exact,
+  larger: Exact,
+  must_keep_ratio: Bool = false,
+  // Whether its places are those of shortened figures, which leave a number under a million alone.
+  is_shortened: Bool = false,
+}
 
 internal fn Unit.places_or(self, default_places: Size?) -> Size? {
   if @places is some(places) { Size(places) } else { default_places }
 }
 
-fn Unit.would_shorten(self, number: Exact) -> Bool { @shortens and scales.is_large(number) }
-
 // Writes the size of a change, with enough places that it doesn't look like zero.
 pub fn write_amount(amount: Exact, unit: Unit, default_places: Size? = none) -> Text {
-  asked = unit.places_or(default_places) else return write(amount, none, unit)
+  asked = unit.places_or(default_places) else return write(amount, Places {}, unit)
 
   // This spares a tiny amount hundreds of tries that would all round it to zero.
   fewest: Size = max(asked, amount.leading_zeros())
   pair = Pair { smaller: Exact.whole(0), larger: amount }
-  write(amount, fewest_clear_places([pair], fewest), unit)
+  write(amount, Places { in_full: fewest_clear_places([pair], fewest) }, unit)
 }
 
-// The fewest places, from `fewest` upward, that tell the values and averages from each other and
-// from zero, and keep the ratio between the two ends of each multiple. Those ends are positive.
+// The fewest places, from the unit's own upward, that tell the values and averages from each other
+// and from zero, and keep the ratio between the two ends of each multiple. Those ends are positive.
 pub fn places_for(
   values: [F64],
   averages: [Exact],
   multiples: [(Exact, Exact)],
-  fewest: Size,
-) -> Size {
+  unit: Unit,
+  default_places: Size? = none,
+) -> Places {
   var pairs = neighbors(values + [0.0], averages)
   for (from, to) in multiples {
     (smaller, larger) = if from.is_below(to) { (from, to) } else { (to, from) }
     pairs.push(Pair { smaller, larger, must_keep_ratio: true })
   }
 
-  fewest_clear_places(pairs, fewest)
+  asked = unit.places_or(default_places)
+  if unit.shortens { return places_with_shortening(pairs, asked) }
+  Places { in_full: asked.map(fewest => fewest_clear_places(pairs, fewest)) }
+}
+
+// The numbers in full are settled first, beside the usual shortened figures. So 999,999.6 keeps its
+// place beside "1 million", and shortened figures only get longer where nothing else would do.
+fn places_with_shortening(pairs: [Pair], asked: Size?) -> Places {
+  full_pairs = pairs.filter(pair => not pair.rests_on_short_places()).map(pair => Pair {
+    smaller: scales.shortened(pair.smaller, usual_short_places),
+    larger: scales.shortened(pair.larger, usual_short_places),
+    must_keep_ratio: pair.must_keep_ratio,
+  })
+
+  in_full = asked.map(fewest => fewest_clear_places(full_pairs, fewest))
+  var short_pairs = pairs.filter(pair => pair.rests_on_short_places())
+  for edit pair in short_pairs {
+    pair.is_shortened = true
+    if in_full is some(places) and not scales.is_large(pair.smaller) {
+      pair.smaller = pair.smaller.rounded(places)
+    }
+  }
+
+  Places { in_full, shortened: fewest_clear_places(short_pairs, usual_short_places) }
+}
+
+// If just one end of a multiple is shortened, the other has six figures already.
+fn Pair.rests_on_short_places(self) -> Bool {
+  scales.is_large(@larger) and (@must_keep_ratio or scales.is_large(@smaller))
 }
 
 // Rounding keeps numbers in order, so they all look different if each does from the next.
@@ -107,21 +143,31 @@ fn fewest_clear_places(pairs: [Pair], fewest: Size) -> Size {
 // differ by at least their last place over both divisors. The divisors' digits are counted twice,
 // which also leaves enough figures for a ratio.
 fn Pair.ample_places(self) -> Size {
-  max(@smaller.places, @larger.places) + 2 * (@smaller.divisor_digits() + @larger.divisor_digits())
+  moved = if @is_shortened { scales.most_zeros } else { 0 }
+  max(@smaller.places, @larger.places)
+    + moved
+    + 2 * (@smaller.divisor_digits() + @larger.divisor_digits())
 }
 
 fn Pair.is_clear_at(self, places: Size) -> Bool {
-  (low, high) = (@smaller.rounded(places), @larger.rounded(places))
+  (low, high) = (@shown(@smaller, places), @shown(@larger, places))
   if not @must_keep_ratio { return not low.equals(high) }
   true_ratio = @larger.divided_by(@smaller, places: 1)
   not low.is_zero() and high.divided_by(low, places: 1).equals(true_ratio)
 }
 
+fn Pair.shown(self, number: Exact, places: Size) -> Exact {
+  if @is_shortened { scales.shortened(number, places) } else { number.rounded(places) }
+}
+
 // Only a decimal can do without places.
-pub fn write(number: Exact, places: Size?, unit: Unit) -> Text {
-  if unit.would_shorten(number) { return write_shortened(number, usual_short_places, unit) }
-  shown = number.rounded(places else number.places)
-  figure = if places is none {
+pub fn write(number: Exact, places: Places, unit: Unit) -> Text {
+  if unit.shortens and scales.is_large(number) {
+    return write_shortened(number, places.shortened, unit)
+  }
+
+  shown = number.rounded(places.in_full else number.places)
+  figure = if places.in_full is none {
     shown.unsigned_text().without_trailing_zeros()
   } else {
     shown.unsigned_text()

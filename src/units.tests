@@ -1,7 +1,9 @@
+const wholes = Unit { places: 0 }
+
 fn written(value: F64, unit: Unit) -> Text { written_pair(value, value, unit).0 }
 
 fn written_pair(first: F64, second: F64, unit: Unit) -> (Text, Text) {
-  places = unit.places.map(fewest => places_for([first, second], [], [], fewest))
+  places = places_for([first, second], [], [], unit)
   (write(Exact.of(first), places, unit), write(Exact.of(second), places, unit))
 }
 
@@ -17,11 +19,10 @@ test "only one of something is singular" {
 }
 
 test "rounding never makes a number look like zero, or like the one beside it" {
-  whole = Unit { places: 0 }
-  expect written(0.0042, whole) == "about 0.004"
-  expect written(4.2e-300, whole) == "about 0.{"0".repeat(299)}4"
-  expect written_pair(3.012, 3.04, whole) == ("about 3.01", "3.04")
-  expect written_pair(3.2, 3.2, whole) == ("about 3", "about 3")
+  expect written(0.0042, wholes) == "about 0.004"
+  expect written(4.2e-300, wholes) == "about 0.{"0".repeat(299)}4"
+  expect written_pair(3.012, 3.04, wholes) == ("about 3.01", "3.04")
+  expect written_pair(3.2, 3.2, wholes) == ("about 3", "about 3")
 }
 
 test "the smallest floats get the places that their ratio needs" {
@@ -29,15 +30,16 @@ test "the smallest floats get the places that their ratio needs" {
   expect places_for_multiple(1e-323, 5e-324) == 324
 }
 
-fn places_for_multiple(from: F64, to: F64) -> Size {
-  places_for([from, to], [], [(Exact.of(from), Exact.of(to))], fewest: 0)
+fn places_for_multiple(from: F64, to: F64) -> Size? {
+  places_for([from, to], [], [(Exact.of(from), Exact.of(to))], wholes).in_full
 }
 
 test "an average is told from the values around it, unless it equals one" {
   (third, half) = (Exact.whole(1).over(3), Exact.whole(2).over(4))
-  expect places_for([0.333], [third], [], fewest: 0) == 4
-  expect places_for([0.5, 2.0], [half, third, Exact.whole(2).over(6)], [], fewest: 0) == 1
-  expect write(third, 2, Unit {}) == "about 0.33" and write(half, 2, Unit {}) == "0.50"
+  expect places_for([0.333], [third], [], wholes).in_full == 4
+  expect places_for([0.5, 2.0], [half, third, Exact.whole(2).over(6)], [], wholes).in_full == 1
+  cents = Places { in_full: 2 }
+  expect write(third, cents, Unit {}) == "about 0.33" and write(half, cents, Unit {}) == "0.50"
   expect write_amount(Exact.whole(1).over(3000), Unit { places: 0 }) == "about 0.0003"
 }
 
@@ -52,6 +54,14 @@ test "the closest averages, and the smallest multiples, are clear with ample pla
   ] {
     expect pair.is_clear_at(pair.ample_places()) and pair.is_clear_at(pair.ample_places() + 1)
   }
+}
+
+test "the closest large averages are clear with ample places" {
+  count = each(1..=40) * each(1, 9_999)
+  base = Exact.of(each(1e6, -2e9, 1e12, 1e20))
+  smaller = base.plus(each(Exact.whole(0), Exact.whole(1).over(count + 1)))
+  pair = Pair { smaller, larger: base.plus(Exact.whole(1).over(count)), is_shortened: true }
+  expect pair.is_clear_at(pair.ample_places()) and pair.is_clear_at(pair.ample_places() + 1)
 }
 
 test "an amount gets more places only if it would look like zero" {

@@ -81,3 +81,53 @@ test "averages are shortened too" {
       + "from an average of 1.2 million in Jan to an average of about 3.3 million in Feb. "
       + "It was highest on 1 Feb and 3 Feb, tied at 4 million, and lowest on 1 Jan, at 900,000."
 }
+
+test "shortened values get more places if two would otherwise read alike" {
+  expect headline([1_210_000.0, 1_243_000.0])
+    .ends_with(" from 1.21 million in Jan to about 1.24 million in Feb.")
+  expect headline([-1e6, -1_000_001.0])
+    .ends_with(" from -1 million in Jan to -1.000001 million in Feb.")
+  expect headline([999_960_000.0, 1.04e9])
+    .ends_with(" from 999.96 million in Jan to 1.04 billion in Feb.")
+  expect headline([1e12, 1e12 + 0.25])
+    .ends_with(" from 1 trillion in Jan to about 1.0000000000003 trillion in Feb.")
+  expect in_periods([[2e6, 2e6, 2.1e6]]).starts_with("The value averaged about 2.03 million in ")
+}
+
+test "one close pair lengthens all the shortened values, but only if it's shown" {
+  values: List<F64?> = [1_240_000.0, 1_210_000.0, 5_678_000_000.0]
+  expect headline(values).ends_with(" from about 1.2 million in Jan to about 5.7 billion in Mar.")
+  expect paragraph(values).contains(" from 1.24 million in Jan to about 5.68 billion in Mar.")
+}
+
+test "a close pair of shortened values lengthens no number in full, and no amount" {
+  expect paragraph([5.0, 2_000_000.2, 2_000_000.1], Unit { ..bare, places: 0 })
+    .contains(" from 5 in Jan to 2.0000001 million in Mar.")
+
+  options = Options { unit: bare, change_unit: bare }
+  expect narrate.describe(monthly([0.0, 1_240_000.0, 1_210_000.0]), options)
+    .text()
+    .contains(" by about 1.2 million from 0 in Jan to 1.21 million in Mar.")
+}
+
+test "a number just under a million doesn't read the same as one that's shortened" {
+  wholes = Unit { ..bare, places: 0 }
+  expect headline([999_999.6, 1e6], wholes).ends_with(" from 999,999.6 in Jan to 1 million in Feb.")
+  expect headline([-1_040_000.0, -999_999.6], wholes)
+    .ends_with(" from about -1 million in Jan to -999,999.6 in Feb.")
+  expect headline([999_999.6, 1_050_000.0], wholes)
+    .ends_with(" from about 1,000,000 in Jan to about 1.1 million in Feb.")
+}
+
+test "shortened figures bear out a multiple" {
+  expect headline([1_240_000.0, 2_480_000.0])
+    == "The value doubled from 1.24 million in Jan to 2.48 million in Feb."
+  expect headline([1_040_000.0, 520_000.0])
+    == "The value halved from 1.04 million in Jan to 520,000 in Feb."
+  expect headline([5_240_000.0, 10_480_000.0])
+    == "The value doubled from about 5.2 million in Jan to about 10.5 million in Feb."
+
+  // With 1.3 million, the ratio would be under 1.95 however many places the other end had.
+  expect in_periods([[2e6, 0.0, 0.0], [4e6, 0.0, 0.0]])
+    .contains(" of about 666,667 in Jan to an average of about 1.33 million in Feb.")
+}
