@@ -73,7 +73,7 @@ Averages have facts of their own, so they can't be mistaken for recorded values:
 | `max_sentences` | 4 | The most sentences to write. There are fewer if there's less to say. |
 | `wording` | "the value" | `subject`, `opening_subject`, `is_plural`, the verbs `rose`, `fell` and `held_steady`, the adverbs `slightly` and `sharply`, the `preposition` before a label, the `period_preposition` before a period's name, and `max_labels`, how many ties, gaps or periods are named (3) before the rest are counted. A blank adverb or preposition is left out. |
 | `thresholds` | 5% and 20% | `slight_below` and `sharp_from`. With `measure: :amount` they're in the series' units, which you'll want if it reaches zero or goes below it. |
-| `unit` | bare numbers | `prefix`, `suffix`, `singular_suffix`, and the fewest decimal `places` to round to. Set `places` for computed values, which otherwise show all their digits. |
+| `unit` | bare numbers | `prefix`, `suffix`, `singular_suffix`, and the fewest decimal `places` to round to. Set `places` for computed values, which otherwise show all their digits. `shortens` writes large numbers as in "about 3.5 million". |
 | `change_unit` | none | Tells changes as amounts of this unit, such as degrees or percentage points, in place of percentages and multiples. |
 
 Write `subject` as it reads in the middle of a sentence. Where it's the first thing in one, its first character becomes a capital, unless its first word has a capital already. That keeps "pH" and "eBay", but it turns "mg of lead" into "Mg of lead", and leaves "non-EU sales" in lower case. For those, give `opening_subject`, which is used there exactly as written.
@@ -99,7 +99,7 @@ A value means the decimal that it prints as, and arithmetic on it is exact, so 0
 
 ## Rounding
 
-A rounded number says "about". If the unit has `places`, every value that a description shows has the same number of them. That's the fewest, from the unit's own upward, at which:
+A rounded number says "about". If the unit has `places`, every value that a description shows in full has the same number of them. That's the fewest, from the unit's own upward, at which:
 
 - Different values get different figures.
 - Nothing but zero reads as zero.
@@ -110,6 +110,20 @@ Only the values in the chosen sentences count, and one close pair lengthens them
 An average that's shown counts as a value. Where averages are in use, a `unit` or `change_unit` with no `places` counts as asking for as many as the recorded value that has the most.
 
 Percentages, and amounts of a `change_unit`, come from the unrounded values, so the figures beside them needn't bear them out.
+
+## Large numbers
+
+With `unit: Unit { prefix: "$", shortens: true }`, 3,456,789.5 is "about $3.5 million". A value or an average of a million or more, of either sign, is written in millions, billions or trillions, whichever is the largest that it reaches.
+
+- The figure is rounded to one place, with a tie away from zero, and a final ".0" is dropped. It says "about" just if it isn't exact.
+- One that rounds up to 1,000 takes the next word. There's none after trillion.
+- The word comes before the suffix, with a space added if the suffix begins without one, as in "750 trillion kg". `singular_suffix` is never used after it.
+- A number under a million is written in full, and `places` applies only to those.
+- A `change_unit` has its own `shortens`, for its amounts. Percentages are never shortened.
+
+**One place isn't always enough.** If two different values that are shown would get the same figure, or the figures wouldn't bear out a word like "doubled", all of the description's shortened values get the fewest places that will do, less any final zeros. So you'll read "rose from 1.21 million to 1.24 million", or even "from 1 million to 1.000001 million".
+
+Shortening only changes the text. The facts, their data and their positions stay the same.
 
 ## What's proved
 
@@ -147,7 +161,7 @@ The proofs stop in three places. They say nothing of a sentence's `text`. Those 
 
 ## What's only tested
 
-- **The words,** including "then", units, rounding, and the figures of percentages and amounts. tests/reader.tests reads the finished sentences back and checks them against the data, for thousands of series, with varied thresholds, units, wording and sentence limits. tests/figures.tests checks the rounding of whole descriptions against a plain model. tests/typography.tests checks spaces and full stops. tests/averages.tests checks that changes between averages read as those between values do, and the text of each `total()`. tests/periods.tests has examples of the other sentences about periods.
+- **The words,** including "then", units, rounding, and the figures of percentages and amounts. tests/reader.tests reads the finished sentences back and checks them against the data, for thousands of series, with varied thresholds, units, wording and sentence limits. tests/figures.tests checks the rounding of whole descriptions against a plain model. tests/shortened_figures.tests does so for shortened ones, and checks that shortening changes no fact or position. tests/shortening.tests has examples of them. tests/typography.tests checks spaces and full stops. tests/averages.tests checks that changes between averages read as those between values do, and the text of each `total()`. tests/periods.tests has examples of the other sentences about periods.
 - **Which setbacks stay inside a stretch, when there's an overall change, a constant value or a list of equal averages to tell, the rest of the ranking, and the reading order.** tests/choice.tests compares those with a plain model of "How it chooses", at every sentence limit.
 - **Which `Problem` a refusal gives.**
 - **What an importer can call.** test/importer.sh checks the list, in which only `describe` makes facts.

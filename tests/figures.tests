@@ -3,6 +3,7 @@
 // most four, so the model works in twelfths of the last place that an average could need.
 import narrate { Average, Options, Point, Sentence, Unit }
 import random
+import ../src/samples
 
 const all_places = 7
 
@@ -100,22 +101,8 @@ fn of_value(value: F64) -> Int { twelfths_in(value.to_fixed(4)) }
 
 fn of_average(mean: Average) -> Int { twelfths_in(mean.total()) / mean.count }
 
-// In the order that the sentence gives them.
 fn values_behind(sentence: Sentence) -> List<Int> {
-  var values: List<Int> = match sentence.fact {
-    :overall(trend) | :stretch(trend) => [of_value(trend.change.from), of_value(trend.change.to)]
-    :overall_of_averages(trend) | :stretch_of_averages(trend) => [
-      of_average(trend.change.from),
-      of_average(trend.change.to),
-    ]
-    :extremes(both) => [of_value(both.highest.value), of_value(both.lowest.value)]
-    :constant(level) => [of_value(level.value)]
-    :equal_averages(averages) => averages.map(of_average)
-    :missing(_) | :no_data(_) => []
-  }
-
-  values.dedup()
-  values
+  samples.numbers_in(sentence.fact, of_value, of_average)
 }
 
 // Each value is near zero or an earlier value, at any scale, so a close pair may be far apart in

@@ -1,0 +1,171 @@
+// Checks every figure of a shortened description against a plain model, written from "Large
+// numbers" in README.md. It shares no logic with the package. Values are drawn in whole tenths, and
+// a period has at most four. Close trillions may then need 15 places, which are billionths in a
+// figure of millions, so the model works in twelfths of those.
+import narrate { Average, Options, Point, Sentence, Unit }
+import random
+import ../src/samples
+
+const one: i128 = 12_000_000_000
+const million = 1_000_000 * one
+
+type Thousandths = Decimal(3)
+
+data Model { full_places: Int, short_places: Int, drops_zeros: Bool }
+
+fn Model.rounded(self, value: i128) -> i128 {
+  (scale, word) = scale_for(value)
+  step = scale / 10.pow(if word == "" { @full_places } else { @short_places })
+  (value + step / 2 * value.sign()) / step * step
+}
+
+fn scale_for(value: i128) -> (i128, Text) {
+  if value.abs() >= million * 1_000_000 { return (million * 1_000_000, " trillion ") }
+  if value.abs() >= million * 1_000 { return (million * 1_000, " billion ") }
+  if value.abs() >= million { (million, " million ") } else { (one, "") }
+}
+
+// The unit puts angle brackets around a figure.
+fn Model.written(self, value: i128) -> Text {
+  shown = @rounded(value)
+  is_short = value.abs() >= million
+  (scale, word) = scale_for(if is_short { shown } else { value })
+  places = if is_short { @short_places } else { @full_places }
+  var figure = Int(shown.abs() / scale).with_commas()
+  if places > 0 {
+    figure += ".{Int(shown.abs() % scale / (scale / 10.pow(places))).zero_pad(places)}"
+  }
+
+  if is_short or @drops_zeros { figure = figure.without_trailing_zeros() }
+  about = if shown == value { "" } else { "about " }
+  "{about}{if value < 0 { "-" } else { "" }}<{figure}{word}>"
+}
+
+fn Model.blurs(self, these: [i128], those: [i128]) -> Bool {
+  these.any(this => those.any(that => this != that and @rounded(this) == @rounded(that)))
+}
+
+fn Model.belies(self, sentence: Sentence) -> Bool {
+  [low, high] =
+    values_behind(sentence).sorted().map(value => i128(@rounded(value))) else return false
+  [("halved", 2), ("doubled", 2), ("tripled", 3), ("quadrupled", 4)].any(((word, times)) => {
+    sentence.text.contains(word)
+      and not ((times * 100 - 5) * low <= high * 100 < (times * 100 + 5) * low)
+  })
+}
+
+// Adds places until nothing misleads, first to the numbers in full and then to the others.
+fn Model.settle(edit self, sentences: [Sentence]) {
+  values = sentences.flat_map(values_behind) + [0]
+  small = values.filter(value => value.abs() < million)
+  all_small = sentences.filter(each => values_behind(each).all(value => small.has(value)))
+  while @blurs(small, values) or all_small.any(each => @belies(each)) { @full_places += 1 }
+  while @blurs(values, values) or sentences.any(each => @belies(each)) { @short_places += 1 }
+}
+
+fn widened(value: Int) -> i128 { i128(value) * 1_000_000 }
+
+// In twelfths of a thousandth, which fit in an Int.
+fn of_text(digits: Str) -> Int {
+  (Thousandths.read(digits) else panic("it's a number")).units * 12
+}
+
+fn of_value(value: F64) -> Int { of_text(value.to_fixed(1)) }
+
+fn of_average(mean: Average) -> Int { of_text(mean.total()) / mean.count }
+
+fn values_behind(sentence: Sentence) -> List<i128> {
+  samples.numbers_in(sentence.fact, of_value, of_average).map(widened)
+}
+
+fn figures_in(text: Str) -> List<Text> {
+  text.split('>').filter_map(part => {
+    (before, figure) = part.cut('<')
+    about = if before.trim_suffix("-").ends_with("about ") { "about " } else { "" }
+    "{about}{if before.ends_with("-") { "-" } else { "" }}<{try figure}>"
+  })
+}
+
+// Each is near the edge of a scale, a tie or an earlier value, or else is a multiple of the last.
+fn drawn_tenths(edit rng: random.Rng) -> List<Int> {
+  var tenths = List<Int>()
+  for _ in 0..=rng.below(6) {
+    scale = [10_000_000, -10_000_000][rng.below(4) / 3] * 1000.pow(rng.below(5) / 2)
+    nudge = (rng.below(19) - 9) * 10.pow(rng.below(2) * rng.below(11))
+    last = tenths.last() else (5_000_000 + rng.below(9_000_000))
+    tenths.push(match rng.below(8) {
+      0 | 1 => scale + nudge
+      2 => scale / 20 * rng.below(60) + rng.below(3) - 1
+      3 | 4 if last.abs() < 10.pow(14) => last * (2 + rng.below(3))
+      5 => last / 2
+      6 => nudge
+      else => last + nudge
+    })
+  }
+
+  tenths
+}
+
+fn drawn_points(edit rng: random.Rng, has_periods: Bool) -> List<Point> {
+  var points = List<Point>()
+  for index, level in drawn_tenths(edit rng) {
+    period: Text? = if has_periods { "period {index}" } else { none }
+    for at in 0..=if has_periods { rng.below(4) } else { 0 } {
+      value = F64(level + if at == 1 { rng.below(3) - 1 } else { 0 }) / 10.0
+      points.push(Point {
+        label: "then",
+        value: if rng.below(20) == 0 { none } else { value },
+        period,
+      })
+    }
+  }
+
+  points
+}
+
+test "shortened figures are correctly rounded, to one place unless that would mislead" (
+  seed: u64,
+  has_periods: Bool,
+) {
+  var rng = random.new(seed)
+  for _ in 0..40 {
+    points = drawn_points(edit rng, has_periods)
+    places: u8? = if rng.below(3) == 0 { none } else { u8(rng.below(5) / 2) }
+    unit = Unit { prefix: "<", suffix: ">", places, shortens: true }
+    sentences =
+      narrate.describe(points, Options { max_sentences: 1 + rng.below(8), unit }).sentences
+
+    recorded = points.filter_map(point => point.value.map(of_value)).map(widened)
+    most = if recorded.all(value => value % one == 0) { 0 } else { 1 }
+    var model = Model {
+      full_places: places.map(given => Int(given)) else most,
+      short_places: 1,
+      drops_zeros: places is none and not (has_periods and Set.of(recorded).size > 1),
+    }
+
+    model.settle(sentences)
+    for sentence in sentences {
+      expect figures_in(sentence.text) == values_behind(sentence).map(value => model.written(value))
+    }
+  }
+}
+
+test "shortening changes no fact or position, and no word where every number is small" (
+  seed: u64,
+  has_periods: Bool,
+  extra: List<F64>,
+  places: u8?,
+) {
+  var rng = random.new(seed)
+  period: Text? = if has_periods { "the rest" } else { none }
+  points = drawn_points(edit rng, has_periods)
+    + extra.filter(value => value.is_finite()).map(value => Point { label: "now", value, period })
+  (plain, short) = (Unit { places }, Unit { places, shortens: true })
+  usual = Options { max_sentences: rng.below(9), unit: plain, change_unit: each(none, plain) }
+  options = Options { ..usual, unit: short, change_unit: usual.change_unit.map(_ => short) }
+  expect narrate.describe(points, options).sentences.map(each => (each.fact, each.positions))
+    == narrate.describe(points, usual).sentences.map(each => (each.fact, each.positions))
+
+  small = points.filter(point => point.value is not some(value) or value.abs() < 5e5)
+  expect narrate.describe(small, options) == narrate.describe(small, usual)
+}
