@@ -45,6 +45,24 @@ fn check_long(name: Str, places: Size, trough_at: fn(Int) -> F64) {
   }
 }
 
+// Tells each step of a zigzag between millions and trillions, in which every value needs all of its
+// places to differ from the next.
+fn check_shortened() {
+  points = List.filled_by(many_sentences - 1, at => Point {
+    label: "#{at}",
+    value: F64(at + 1) + if at % 2 == 0 { 1e6 } else { 1e12 },
+  })
+
+  unit = Unit { places: 0, shortens: true }
+  options = Options { max_sentences: many_sentences, unit, change_unit: unit }
+  started = Clock.monotonic()
+  sentences = narrate.describe(points, options).sentences
+  Console.print("many shortened values took {Clock.monotonic() - started}")
+  if sentences.size != many_sentences { panic("some sentences are missing") }
+  expected = "by about 1 trillion, from 1.000001 million in #0 to 1.000000000002 trillion in #1."
+  if not sentences[1].text.ends_with(expected) { panic("the values are wrongly shortened") }
+}
+
 fn main() {
   check("a stretch for each step", "499,997 other points, tied at 2,", at => F64(1 + at % 2))
   check("a wobble that never advances", "rose slightly, by 1%,", at => F64(100 + at % 2))
@@ -91,4 +109,6 @@ fn main() {
   check_long("a pair for every number of places", places: 300, trough_at: index => {
     if index <= 300 { -(0.1.powi(index)) } else { -F64(index) }
   })
+
+  check_shortened()
 }

@@ -127,6 +127,10 @@ test "shortened figures bear out a multiple" {
   expect headline([5_240_000.0, 10_480_000.0])
     == "The value doubled from about 5.2 million in Jan to about 10.5 million in Feb."
 
+  // 1.3 million would do beside 666,666.6, but not beside its figure.
+  expect headline([666_666.6, 1_333_333.2], Unit { ..bare, places: 0 })
+    == "The value doubled from about 666,667 in Jan to about 1.33 million in Feb."
+
   // With 1.3 million, the ratio would be under 1.95 however many places the other end had.
   expect in_periods([[2e6, 0.0, 0.0], [4e6, 0.0, 0.0]])
     .contains(" of about 666,667 in Jan to an average of about 1.33 million in Feb.")
