@@ -155,9 +155,12 @@ And these hold of the facts that are chosen:
 
 It's also proved that `describe` refuses exactly the input listed above, and never loops forever.
 
-Of the rounding, only the search is proved. Given pairs of numbers, it finds the fewest places at which they all pass its test, or stops at a limit. Choosing the pairs, that test, and that the limit is always enough are only tested.
+Two parts of the rounding are proved:
 
-The proofs stop in three places. They say nothing of a sentence's `text`. Those about multiples, thresholds and averages start from each number's decimal, and reading that from a float is only tested. And they don't rule out a panic. Indexes and arithmetic that the compiler can't prove safe are checked at run time.
+- **The search for places.** Given pairs of numbers, it finds the fewest places at which they all pass its test, or else gives up on a pair only where no recorded value in it is rounded, in full or shortened. An average may still be rounded there. Choosing the pairs, that test, and that the search goes far enough for averages are only tested.
+- **The rounding of a shortened number.** Given its places, a number of a million or more is correctly rounded in the largest of the three scales that it reaches, with a tie away from zero. Writing that down, with its word and any "about", is only tested.
+
+The proofs stop in three places. They say nothing of a sentence's `text`. Those about multiples, thresholds, averages and rounding start from each number's decimal, and reading that from a float is only tested. And they don't rule out a panic. Indexes and arithmetic that the compiler can't prove safe are checked at run time.
 
 ## What's only tested
 

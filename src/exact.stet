@@ -13,6 +13,8 @@ pub type Divisor = Integer where it.sign() > 0
 pub fn Exact.of(value: F64) -> Exact {
   require value.is_finite()
 
+  claim result.divisor is none
+
   printed = "{value}"  // As in "-12.5", "1.5e-7" or "1e+21".
   (mantissa, exponent_text) = printed.cut('e')
   (whole, fraction_text) = mantissa.cut('.')
@@ -69,6 +71,12 @@ spec fn value_of(divisor: Divisor?) -> Int {
 // Whether this number is exactly numerator / denominator times the base.
 pub spec fn Exact.is_times(self, numerator: Int, denominator: Int, base: Exact) -> Bool {
   @top() * denominator * base.bottom() == base.top() * numerator * @bottom()
+}
+
+pub spec fn Exact.is_same_as(self, other: Exact) -> Bool {
+  opaque
+
+  @is_times(1, 1, other)
 }
 
 // The distance between two numbers, multiplied by both of their bottoms.
@@ -146,13 +154,38 @@ pub fn Exact.hundredth(self) -> Exact {
 
 // A tie is rounded away from zero.
 pub fn Exact.divided_by(self, divisor: Exact, places: Size) -> Exact {
+  claim result.places == places and result.divisor is none
+  claim if divisor.top() > 0 {
+    is_nearest(
+      result.top(),
+      @top() * divisor.bottom() * big.power(10, places),
+      divisor.top() * @bottom(),
+    )
+  }
+
+  proof big.exponents_add(10, divisor.places, places)
   dividend = multiplied(shifted(@digits, divisor.places + places), divisor.divisor)
   digits = dividend.div_rounded(divisor.times_bottom_of(self), :half_up)
     else panic("the divisor isn't zero")
   Exact { digits, places }
 }
 
-pub fn Exact.rounded(self, places: Size) -> Exact { @divided_by(Exact.whole(1), places) }
+pub fn Exact.rounded(self, places: Size) -> Exact {
+  claim if @divisor is none and @places <= places { result.is_same_as(self) }
+
+  nearest = @divided_by(Exact.whole(1), places)
+  prove if @divisor is none and @places <= places { nearest.is_same_as(self) } by {
+    enough_places_lose_nothing(nearest.top(), @top(), @places, places)
+  }
+
+  nearest
+}
+
+// Whether it's the whole number that's nearest to top / bottom, with a tie going away from zero.
+pub spec fn is_nearest(whole: Int, top: Int, bottom: Int) -> Bool {
+  overshoot = if top < 0 { top - whole * bottom } else { whole * bottom - top }
+  -bottom < 2 * overshoot <= bottom
+}
 
 // The zeros between the point and the first digit that isn't one. There are two in 0.0052. A
 // divisor may add more, which aren't counted.
@@ -203,6 +236,23 @@ fn shifted(digits: Integer, zeros: Size) -> Integer {
   claim result.value() == digits.value() * big.power(10, zeros)
 
   if zeros == 0 { digits } else { digits.mul(Integer.from_int(10).pow(zeros)) }
+}
+
+// A decimal keeps its value if it's rounded to at least as many places as it has.
+pub proof fn enough_places_lose_nothing(rounded: Int, digits: Int, had: Int, places: Int) {
+  require 0 <= had <= places
+  require is_nearest(rounded, digits * big.power(10, places), big.power(10, had))
+
+  claim rounded * big.power(10, had) == digits * big.power(10, places)
+
+  big.exponents_add(10, places - had, had)
+  a_whole_is_its_own_nearest(rounded, digits * big.power(10, places - had), big.power(10, had))
+}
+
+proof fn a_whole_is_its_own_nearest(nearest: Int, whole: Int, bottom: Int) {
+  require is_nearest(nearest, whole * bottom, bottom)
+
+  claim nearest == whole
 }
 
 // If a / b == c / d, then either both are below e / f, or neither is.

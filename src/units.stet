@@ -110,6 +110,10 @@ fn neighbors(take values: List<F64>, averages: [Exact]) -> List<Pair> {
 fn fewest_clear_places(pairs: [Pair], fewest: Size) -> Size {
   claim result >= fewest
   claim every pair in pairs { pair.is_clear_at(result) or pair.ample_places() <= result }
+  claim every pair in pairs {
+    pair.is_clear_at(result) or pair.rounds_no_decimal_at(result)
+  }
+
   claim every fewer in fewest..result {
     any pair in pairs { not pair.is_clear_at(fewer) }
   }
@@ -117,6 +121,7 @@ fn fewest_clear_places(pairs: [Pair], fewest: Size) -> Size {
   var all = fewest  // With this many, every pair is clear.
   for at, pair in pairs {
     invariant every earlier in pairs[..at] { earlier.ample_places() <= all }
+    invariant every earlier in pairs[..at] { earlier.rounds_no_decimal_from(all) }
 
     all = max(all, pair.ample_places())
   }
@@ -143,6 +148,8 @@ fn fewest_clear_places(pairs: [Pair], fewest: Size) -> Size {
 // differ by at least their last place over both divisors. The divisors' digits are counted twice,
 // which also leaves enough figures for a ratio.
 fn Pair.ample_places(self) -> Size {
+  claim @rounds_no_decimal_from(result)
+
   moved = if @is_shortened { scales.most_zeros } else { 0 }
   max(@smaller.places, @larger.places)
     + moved
@@ -190,4 +197,21 @@ fn before_figure(number: Exact, shown: Exact, unit: Unit) -> Text {
   hedge = if shown.equals(number) { "" } else { "about " }
   sign = if shown.digits.negative { "-" } else { "" }
   "{hedge}{sign}{unit.prefix}"
+}
+
+// Every recorded value is a decimal. This goes by what's shown, and not by the search's own limit.
+spec fn Pair.rounds_no_decimal_at(self, places: Size) -> Bool {
+  opaque
+
+  @keeps_if_decimal(@smaller, places) and @keeps_if_decimal(@larger, places)
+}
+
+spec fn Pair.rounds_no_decimal_from(self, fewest: Size) -> Bool {
+  every places: Size {
+    if places >= fewest { @rounds_no_decimal_at(places) }
+  }
+}
+
+spec fn Pair.keeps_if_decimal(self, number: Exact, places: Size) -> Bool {
+  if number.divisor is none and @shown(number, places) returns shown { shown.is_same_as(number) }
 }
