@@ -244,15 +244,6 @@ pub proof fn enough_places_lose_nothing(rounded: Int, digits: Int, had: Int, pla
   require is_nearest(rounded, digits * big.power(10, places), big.power(10, had))
 
   claim rounded * big.power(10, had) == digits * big.power(10, places)
-
-  big.exponents_add(10, places - had, had)
-  a_whole_is_its_own_nearest(rounded, digits * big.power(10, places - had), big.power(10, had))
-}
-
-proof fn a_whole_is_its_own_nearest(nearest: Int, whole: Int, bottom: Int) {
-  require is_nearest(nearest, whole * bottom, bottom)
-
-  claim nearest == whole
 }
 
 // If a / b == c / d, then either both are below e / f, or neither is.
