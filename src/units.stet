@@ -150,6 +150,7 @@ fn fewest_clear_places(pairs: [Pair], fewest: Size) -> Size {
 fn Pair.ample_places(self) -> Size {
   claim @rounds_no_decimal_from(result)
 
+  // Shortening moves whole digits to after the point.
   moved = if @is_shortened { scales.most_zeros } else { 0 }
   max(@smaller.places, @larger.places)
     + moved
