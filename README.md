@@ -127,11 +127,11 @@ Shortening only changes the text. The facts, their data and their positions stay
 
 ## What's proved
 
-These are claims of `describe`, for every input. They hold of the fact behind each sentence:
+These are proved of `describe`, for every input. They're about the `fact` behind each sentence, and not its `text`:
 
 - No recorded value is above the highest or below the lowest, and each lists exactly the positions that tie for it, once each.
 - No rise, fall or steady spell crosses missing data, and its direction is that of the values at its two ends.
-- Every value in a stretch lies between its two ends, so a steady spell never varies. A stretch `is_unbroken` just if every step goes its way.
+- Every value in a stretch lies between its two ends, so a steady spell never varies. An overall change may pass over a peak or a dip. A stretch `is_unbroken` just if every step goes its way.
 - An overall change runs from the first recorded value to the last. If those are equal, the series varied in between.
 - There's no percentage or multiple from a zero or negative base.
 - A change from a positive base is marked as doubled, tripled, quadrupled or halved just if that's exact.
@@ -151,16 +151,20 @@ And these hold of the facts that are chosen:
 - There are never more than you asked for, and there's at least one unless you asked for none.
 - None is told twice, and no two stretches share a step.
 - If there are fewer than you asked for, they cover every step between two recorded neighbors (or two neighboring averages, where those are in use), any missing data, and the extremes if any values differ.
-- If one is a stretch, of values or of averages, over just some of the recorded values, then any missing data is told too.
+- If a stretch that's told covers only some of the recorded values, any missing data is told too.
 
 It's also proved that `describe` refuses exactly the input listed above, and never loops forever.
 
-Two parts of the rounding are proved:
+Two rules of rounding are only partly proved:
 
-- **The search for places.** Given pairs of numbers, it finds the fewest places at which they all pass its test, or else gives up on a pair only where no recorded value in it is rounded, in full or shortened. An average may still be rounded there. Choosing the pairs, that test, and that the search goes far enough for averages are only tested.
-- **The rounding of a shortened number.** Given its places, a number of a million or more is correctly rounded in the largest of the three scales that it reaches, with a tie away from zero. Writing that down, with its word and any "about", is only tested.
+- **Different values get different figures, which bear out a word like "doubled".** Only the search for enough places is proved. It takes the fewest that pass its check of the figures, and doesn't give up on a recorded value that it's still rounding, in full or shortened. That check, the numbers that the search is given, and that it goes far enough for averages are only tested.
+- **A shortened number is the true one, correctly rounded.** Only the arithmetic is proved: it rounds in millions, billions or trillions, whichever is the largest that the number reaches, with a tie away from zero. Which numbers are shortened, and to how many places, is only tested.
 
-The proofs stop in three places. They say nothing of a sentence's `text`. Those about multiples, thresholds, averages and rounding start from each number's decimal, and reading that from a float is only tested. And they don't rule out a panic. Indexes and arithmetic that the compiler can't prove safe are checked at run time.
+The proofs leave out:
+
+- **Every word and figure that's written.** That's a sentence's `text`, with its rounded numbers and any "about". It's also the figure in a change's `percent`, and the text of an average's `total()`.
+- **Reading a float as a decimal.** The proofs about multiples, thresholds, averages and rounding start from that decimal.
+- **Panics.** Indexes and arithmetic that the compiler can't prove safe are checked at run time.
 
 ## What's only tested
 
