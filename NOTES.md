@@ -19,6 +19,7 @@
 13. Without periods, or if no two recorded values differ, nothing is averaged, and a description is what the points alone would give.
 14. A shortened number is the true one, correctly rounded, and says "about" just if it isn't exact.
 15. Shortening never changes which facts are told, their data or their positions.
+16. A program that imports the package can be released.
 
 ## Other rules
 - A multiple's word is only for the exact multiple. There's no "more than doubled".

@@ -83,30 +83,34 @@ pub fn describe(points: [Point], options: Options = Options {}) -> Description f
   claim if succeeds { result.sentences.size <= options.max_sentences }
   claim if succeeds and options.max_sentences > 0 { not result.sentences.is_empty() }
   claim if succeeds { facts.has_no_repeats(result.told_facts()) }
-  claim if succeeds and result.sentences.size < options.max_sentences {
-    facts.leave_nothing_out(result.told_facts(), points, periods.averaged(points))
+
+  // The averages that the next claims speak of are the right ones. Each names them by `returns`,
+  // since with a plain call, a program that adds the package can't be released.
+  claim if succeeds and periods.averaged(points) returns means {
+    if periods.are_averages_in_use(points) {
+      periods.are_the_periods(means, points)
+    } else {
+      means.is_empty()
+    }
+  }
+
+  claim if succeeds
+      and periods.averaged(points) returns means
+      and result.sentences.size < options.max_sentences {
+    facts.leave_nothing_out(result.told_facts(), points, means)
   }
 
   // However short it is, a paragraph doesn't dwell on part of the series and keep quiet about a
   // gap.
   claim if succeeds
-      and result.told_facts()
-        .any(fact => ranking.is_partial(fact, points, periods.averaged(points))) {
+      and periods.averaged(points) returns means
+      and result.told_facts().any(fact => ranking.is_partial(fact, points, means)) {
     facts.tell_any_gaps(result.told_facts(), points)
   }
 
-  // The averages that the other claims speak of are the right ones.
-  claim if succeeds {
-    if periods.are_averages_in_use(points) {
-      periods.are_the_periods(periods.averaged(points), points)
-    } else {
-      periods.averaged(points).is_empty()
-    }
-  }
-
-  claim if succeeds {
+  claim if succeeds and periods.averaged(points) returns means {
     every sentence in result.sentences {
-      sentence.fact.is_true_of(points, periods.averaged(points))
+      sentence.fact.is_true_of(points, means)
         and sentence.fact.is_judged_by(options.thresholds)
         and sentence.fact.is_supported_by(sentence.positions, points)
     }
