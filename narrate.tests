@@ -151,6 +151,19 @@ test "nothing is said across a gap" {
   ]
 }
 
+test "a series that rose by half of its range across a gap has its best rise told" {
+  values: List<F64?> = [100.0, 90.0, 80.0, 70.0, 110.0, 100.0, 90.0, 80.0, 120.0, none]
+  fall = "fell sharply, by about 27.3%, from 110 in May to 80 in Aug."
+  rise = "rose sharply, by 50%, from 80 in Aug to 120 in Sep."
+  rest = "Among the recorded values, it was highest in Nov, at 130, and lowest in Apr, at 70. "
+    + "Data is missing for Oct."
+  expect paragraph(values + [130.0]) == "The value {fall} It then {rise} {rest}"
+
+  three = Options { max_sentences: 3 }
+  expect paragraph(values + [130.0], three) == "The value {rise} {rest}"
+  expect paragraph(values + [129.0], three).starts_with("The value {fall} Among ")
+}
+
 test "a series with little or no data still gets a sentence" {
   expect paragraph([]) == "There is no data for the value."
   expect paragraph([none, none]) == "There is no data for the value."

@@ -153,6 +153,17 @@ test "a period with a missing point is a gap, and is named" {
   expect positions(periods) == [[0, 1, 2, 3], [7, 8, 9, 10], [0, 4], [5]]
 }
 
+test "averages that rose by half of their range across a gap have their best rise told" {
+  before = [100.0, 90.0, 80.0, 70.0, 110.0, 100.0, 90.0, 80.0]
+  periods = before.map(value => List<F64?>.filled(2, value)) + [[120.0, none], [130.0, 130.0]]
+  expect paragraph(periods, Options { ..usual, max_sentences: 3 })
+    == "The value rose sharply, by about 57.1%, "
+      + "from an average of 70 in Apr to an average of 110 in May. "
+      + "Among the recorded values, it was highest on 1 Oct and 2 Oct, tied at 130, "
+      + "and lowest on 1 Apr and 2 Apr, tied at 70. "
+      + "Data is missing for 2 Sep, so there is no average for Sep."
+}
+
 test "neighboring periods with no average are named together, and the rest are counted" {
   periods: List<List<F64?>> = [[none, 1.0], [2.0, none], [3.0], [none, none, none]]
   expect paragraph(periods)
