@@ -9,7 +9,7 @@ type Kind = overall | constant | no_data | stretch | extremes | missing
 data Told { kind: Kind, positions: List<Int> }
 
 // Tier 1 is the best. Within a tier, the greater score wins, and then the later start.
-data Candidate { told: Told, tier: Int, score: Int = 0, start: Int = 0 }
+data Candidate { told: Told, tier: Int, score: Int = 0, start: Int = 0, sign: Int = 0 }
 
 data Model {
   values: List<Int?>,
@@ -42,12 +42,28 @@ fn Model.candidates(self) -> List<Candidate> {
   if low < high {
     holders = recorded.filter(at => @value(at) == low or @value(at) == high)
     is_repetition = is_whole and holders == [first, last]
-    found.push(candidate(:extremes, holders, tier: if is_repetition { 6 } else { 2 }))
+    found.push(candidate(:extremes, holders, tier: if is_repetition { 7 } else { 2 }))
   } else if not is_whole or parts.is_empty() {
     found.push(candidate(:constant, recorded, tier: 1))
   }
 
+  if not is_whole { @favor_the_way_of_the_ends(edit found) }
   found
+}
+
+// This is for when missing data rules out an overall change.
+fn Model.favor_the_way_of_the_ends(self, edit found: List<Candidate>) {
+  levels = @values.filter_map(value => value)
+  change = (levels.last() else return) - levels[0]
+  if levels.any(high => levels.any(low => change.abs() * 2 < high - low)) { return }
+  best = found
+      .filter(each => each.told.kind == :stretch and each.sign == change.sign())
+      .sorted_by(each => (each.score, each.start))
+      .last()
+    else return
+  for edit each in found {
+    if each == best { each.tier = 5 }
+  }
 }
 
 fn Model.candidates_with_periods(self) -> List<Candidate> {
@@ -76,13 +92,14 @@ fn Model.candidates_with_periods(self) -> List<Candidate> {
     told = Told { kind, positions: each.told.positions.flat_map(index => @periods[index]) }
     tier = match kind {
       :constant if has_strays => 4
-      :stretch if has_strays => 5
+      :stretch if has_strays => 6
       else => each.tier
     }
 
     found.push(Candidate { ..each, told, tier })
   }
 
+  if has_strays { twelfths.favor_the_way_of_the_ends(edit found) }
   for each in of_points {
     if each.told.kind == :extremes { found.push(Candidate { ..each, tier: 2 }) }
     if each.told.kind == :missing { found.push(each) }
@@ -96,10 +113,11 @@ fn Model.trend(self, kind: Kind, start: Int, end: Int, range: Int) -> Candidate 
   is_whole = end - start + 1 == @values.count(value => value is not none)
   Candidate {
     told: Told { kind, positions: span(start, end) },
-    tier: if is_whole and height * 2 >= range { 1 } else { 5 },
+    tier: if is_whole and height * 2 >= range { 1 } else { 6 },
     // This is height / range + steps / all steps, with the fractions cleared.
     score: height * (@values.size - 1) + (end - start) * max(range, 1),
     start,
+    sign: (@value(end) - @value(start)).sign(),
   }
 }
 
@@ -247,4 +265,23 @@ test "the model's facts are chosen for a noisy series in periods" (seed: u64, me
   }
 
   compare_with(Model { values, slight_below: rng.below(12), measure, periods })
+}
+
+// Its longest stretches often go against its two ends, and gaps are common.
+test "the model's facts are chosen for a sawtooth with gaps" (seed: u64, has_periods: Bool) {
+  var rng = random.new(seed)
+  for _ in 0..10 {
+    var values = List<Int?>(), periods = List<List<Int>>(), level = 0
+    sign = rng.below(2) * 2 - 1
+    for _ in 0..rng.below(16) {
+      level += sign * if rng.below(4) == 0 { 2 + rng.below(4) } else { -rng.below(2) }
+      period = span(values.size, values.size + if has_periods { rng.below(3) } else { 0 })
+      if has_periods { periods.push(period) }
+      for _ in period {
+        values.push(if rng.below(12) == 0 { none } else { level + rng.below(2) })
+      }
+    }
+
+    compare_with(Model { values, slight_below: 1, measure: :amount, periods })
+  }
 }
