@@ -20,10 +20,11 @@
 14. A shortened number is the true one, correctly rounded, and says "about" just if it isn't exact.
 15. Shortening never changes which facts are told, their data or their positions.
 16. A program that imports the package can be released.
+17. If a series ends at least half of its range from where it began, and some stretch goes that way, I'm never told only of changes that don't.
 
 ## Other rules
 - A multiple's word is only for the exact multiple. There's no "more than doubled".
-- The first and last values aren't compared across missing data.
+- No sentence compares the first and last values across missing data. They only decide which stretch ranks ahead of the others.
 - Labels may repeat, and are used as given.
 - A setback or a pause stays inside a rise or a fall if it's slight, doesn't go back past the stretch's start, and the series then goes on beyond where it was. It also has to be brief: no more points than half of the stretch so far, or a twentieth of the series, whichever is more.
 - With thresholds in percent, a change from zero or below is neither slight nor sharp. Unless there's a `change_unit`, its sentence gives just the two values.
@@ -33,7 +34,7 @@
 - "Then" only joins two stretches that touch.
 - A series with no values gets one sentence that says so. If it has no points either, that sentence has no positions.
 - Averages are in use whenever the points name periods and two recorded values differ, even if no average is shown or no period has one. A unit with no `places` then takes them from all the recorded values, including those in a period with no average.
-- A period with no average is a gap. If it holds a recorded value, there's no overall change, no stretch ranks first, and a list of equal averages ranks just after the missing data, though it's still told first.
+- A period with no average is a gap. If it holds a recorded value, there's no overall change, no stretch ranks first, and a list of equal averages ranks just after the missing data, though it's still told first. Even at the series' start or end, such a period is missing data that rules out an overall change, so the best stretch that goes the averages' way can rank ahead of the others.
 - Between averages, a setback's length and the series' length are counted in periods.
 - "Averaged 20 in Jan, Feb and Apr" names each period by itself, as ties are named. Only periods with no average are named together.
 - "In each period" keeps its "in" whatever `period_preposition` is, and doesn't use `held_steady`.

@@ -85,11 +85,14 @@ The series is divided into stretches that rise, fall or hold exactly steady. A g
 1. The change from the first recorded value to the last, if no gap lies between them and it covers at least half of the series' range.
 2. The highest and lowest values. They come last instead if they're just the two ends of that change.
 3. Which data is missing.
-4. The stretches, and a smaller overall change, by their share of the series' range plus their share of its length, or just by length if it has no range. Of two equals, the later wins.
+4. The best stretch that goes the way from the first recorded value to the last, if missing data rules out an overall change and those two differ by at least half of the series' range.
+5. The other stretches, and a smaller overall change, by their share of the series' range plus their share of its length, or just by length if it has no range. Of two equals, the later wins.
+
+No sentence compares values across a gap, so a change across one only shows through a stretch that goes its way. **A change of less than half of the range can still go untold,** and so can one that no stretch goes along with.
 
 The best are then told in reading order: the overall change, the stretches, the extremes and the gaps.
 
-With periods, the changes are found and ranked in the same way, as if each period were one point with its average as its value. There are three differences:
+With periods, the changes are found and ranked in the same way, as if each period were one point with its average as its value. So the first and last averages and the averages' range decide the fourth rank. There are three differences:
 
 - If a period with no average holds a recorded value, there's no overall change, and no stretch ranks first.
 - If the averages are all equal and no one stretch covers them, "averaged 20 in Jan and Mar" is told first. It ranks first too, unless a period with no average holds a recorded value. Then it ranks just after the missing data.
@@ -169,7 +172,7 @@ The proofs leave out:
 ## What's only tested
 
 - **The words,** including "then", units, rounding, and the figures of percentages and amounts. tests/reader.tests reads the finished sentences back and checks them against the data, for thousands of series, with varied thresholds, units, wording and sentence limits. tests/figures.tests checks the rounding of whole descriptions against a plain model. tests/shortened_figures.tests does so for shortened ones, and checks that shortening changes no fact or position. tests/shortening.tests has examples of them. tests/typography.tests checks spaces and full stops. tests/averages.tests checks that changes between averages read as those between values do, and the text of each `total()`. tests/periods.tests has examples of the other sentences about periods.
-- **Which setbacks stay inside a stretch, when there's an overall change, a constant value or a list of equal averages to tell, the rest of the ranking, and the reading order.** tests/choice.tests compares those with a plain model of "How it chooses", at every sentence limit.
+- **Which setbacks stay inside a stretch, when there's an overall change, a constant value or a list of equal averages to tell, the rest of the ranking, and the reading order.** tests/choice.tests compares those with a plain model of "How it chooses", at every sentence limit. tests/impression.tests checks that a series that ends far from where it began isn't told only by the stretches that go the other way.
 - **Which `Problem` a refusal gives.**
 - **What an importer can call.** test/importer.sh checks the list, in which only `describe` makes facts.
 - **Releasing a program that adds the package.** slow/release.sh releases each example above, and checks what it prints. A program's first release proves much of the package again, which takes about a minute and a half. So `stet test --scripts` doesn't run that script.

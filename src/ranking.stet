@@ -1,6 +1,6 @@
 // Decides which facts matter most, and the order in which the chosen ones are told.
 
-import ./change { amount_of }
+import ./change { Direction, amount_of, direction_of }
 import ./exact { Exact }
 import ./facts { Fact, Trend }
 import ./periods { Period }
@@ -9,13 +9,15 @@ import ./series { Point }
 import ./stretches { Stretch }
 
 // From the most important to the least.
-type Tier = headline | extremes | caveat | partial_summary | detail | repetition
+type Tier = headline | extremes | caveat | partial_summary | leading_stretch | detail | repetition
 
 // The box that a chart of the series would fill, or a chart of its averages if they're in use.
 data Frame {
   width: Int,
   height: Exact,
   recorded: Stretch?,
+  // The way from the first value to the last, if they're at least half of the height apart.
+  drift: Direction?,
   is_averaged: Bool,
   // Whether a period with no average holds a recorded value.
   omits_values: Bool = false,
@@ -40,13 +42,43 @@ pub fn rank(found: [Fact], points: [Point], averaged: [Period]) -> List<Fact> {
   }
 
   frame = Frame.around(points, averaged)
-  standings = found.map(fact => standing_of(fact, frame))
+  var standings = found.map(fact => standing_of(fact, frame))
+
+  // With no overall change to tell, the stretches alone might all point the wrong way.
+  if frame.recorded is none
+      and frame.drift is some(way)
+      and best_going(way, found, standings) is some(best) {
+    standings[best].tier = :leading_stretch
+  }
 
   prove every index, fact in found {
-    if is_partial(fact, points, averaged) { standings[index].tier == :detail }
+    if is_partial(fact, points, averaged) { standings[index].tier is :leading_stretch | :detail }
   }
 
   order_of(standings).map(index => found[index])
+}
+
+// The index of the best stretch that goes that way.
+fn best_going(way: Direction, found: [Fact], standings: [Standing]) -> Size? {
+  claim if result is some(best) {
+    best < found.size and direction_of_stretch(found[best]) == way
+  }
+
+  var best: Size? = none
+  for index, fact in found {
+    if direction_of_stretch(fact) != way { continue }
+    if best is not some(other) or standings[index].outweighs(standings[other]) { best = index }
+  }
+
+  best
+}
+
+fn direction_of_stretch(fact: Fact) -> Direction? {
+  match fact {
+    :stretch(trend) => trend.change.direction
+    :stretch_of_averages(trend) => trend.change.direction
+    else => none
+  }
 }
 
 // Returns the indexes of the standings, best first.
@@ -120,9 +152,8 @@ fn standing_of_trend<V: Quantity>(trend: Trend<V>, frame: Frame) -> Standing {
   width = trend.stretch.steps()
   height = amount_of(trend.change.from, trend.change.to)
 
-  // A series that soared and fell back isn't summed up by the small change between its ends.
   is_whole = frame.recorded is some(span) and width == span.steps()
-  is_headline = is_whole and not height.times_int(2).is_below(frame.height)
+  is_headline = is_whole and frame.drift is not none
 
   // Its share of the frame's height plus its share of the width, over their common denominator.
   // If the frame has no height, that would be zero for every trend, so the width alone decides.
@@ -149,15 +180,22 @@ fn Frame.around(points: [Point], averaged: [Period]) -> Frame {
   }
 
   if averaged.is_empty() {
-    recorded = facts.recorded_span(points)
-    Frame { width: points.size - 1, height: range_of(points), recorded, is_averaged: false }
+    height = range_of(points)
+    Frame {
+      width: points.size - 1,
+      height,
+      recorded: facts.recorded_span(points),
+      drift: drift_of(points, height),
+      is_averaged: false,
+    }
   } else {
-    recorded = facts.averaged_span(points, averaged)
+    height = range_of(averaged)
     covered = averaged.sum(period => period.value?.count else 0)
     Frame {
       width: averaged.size - 1,
-      height: range_of(averaged),
-      recorded,
+      height,
+      recorded: facts.averaged_span(points, averaged),
+      drift: drift_of(averaged, height),
       is_averaged: true,
       omits_values: covered < points.count(point => point.value is not none),
     }
@@ -166,6 +204,14 @@ fn Frame.around(points: [Point], averaged: [Period]) -> Frame {
 
 fn range_of<V: Quantity>(points: [Point<V>]) -> Exact {
   series.bounds(points).map(((lowest, highest)) => amount_of(lowest, highest)) else Exact.whole(0)
+}
+
+// A series that soared and fell back isn't summed up by the small change between its ends.
+fn drift_of<V: Quantity>(points: [Point<V>], range: Exact) -> Direction? {
+  first = try (try points.first_where(point => point.value is not none)).value
+  last = try (try points.last_where(point => point.value is not none)).value
+  if amount_of(first, last).times_int(2).is_below(range) { return none }
+  direction_of(first, last)
 }
 
 fn Standing.outweighs(self, other: Standing) -> Bool {
