@@ -86,6 +86,35 @@ test "a unit with no places takes them from the recorded values" {
     == "The value rose from an average of -1.0 in Jan to an average of about 7.8 in Feb."
 }
 
+test "a small average keeps two significant digits, unless the unit has places" {
+  periods: List<List<F64?>> = [[0.0, 1.0, 1.0, 1.0, 4.0], [0.0, 1.0, 1.0, 4.0]]
+  rose = "The value rose by about 7.1% from an average of"
+  expect paragraph(periods)
+    == "{rose} 1.4 in Jan to an average of 1.5 in Feb. "
+      + "It was highest on 5 Jan and 4 Feb, tied at 4.0, "
+      + "and lowest on 1 Jan and 1 Feb, tied at 0.0."
+  expect headline(periods, Options { ..usual, unit: Unit { places: 0 } })
+    == "{rose} about 1 in Jan to an average of about 2 in Feb."
+}
+
+test "only an exact average can do with one significant digit" {
+  expect headline([[1.0, 0.0, 1.0, 0.0], [0.0, 1.0, 0.0, 1.0]])
+    == "The value averaged 0.5 in each period from Jan to Feb."
+  expect headline([[1.0, 0.0, 1.0], [0.0, 1.0, 1.0]])
+    == "The value averaged about 0.67 in each period from Jan to Feb."
+}
+
+test "a final zero counts as a significant digit" {
+  expect headline([[9.0, 10.0, 10.0]]) == "The value averaged about 10 in Jan."
+  expect headline([List<F64?>.filled(24, 1.0) + [0.0]]) == "The value averaged about 1.0 in Jan."
+}
+
+test "an amount between averages gets its significant digits by itself" {
+  options = Options { ..usual, change_unit: Unit { suffix: " degrees" } }
+  expect headline([[20.0, 20.0], [22.0, 23.0]], options)
+    == "The value rose by 2.5 degrees from an average of 20 in Jan to an average of about 23 in Feb."
+}
+
 test "the recorded values may ask for more places than a unit can" {
   expect headline([[1e-300], [1.0]]).ends_with(" to an average of 1.{"0".repeat(300)} in Feb.")
 }
@@ -101,7 +130,8 @@ test "periods change nothing if no two recorded values differ" {
 test "a single period's average is told first, with the data behind it" {
   described = narrate.describe(daily([[4.0, 5.0, 7.0]]), usual)
   expect described.text()
-    == "The value averaged about 5 in Jan. It was highest on 3 Jan, at 7, and lowest on 1 Jan, at 4."
+    == "The value averaged about 5.3 in Jan. "
+      + "It was highest on 3 Jan, at 7.0, and lowest on 1 Jan, at 4.0."
   expect described.sentences[0].fact is :equal_averages([mean])
     and mean.period == "Jan"
     and mean.total() == "16"
