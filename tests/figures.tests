@@ -10,7 +10,7 @@ const all_places = 7
 type Weight = Decimal(7)
 
 // A value, and how one sentence wrote it.
-data Figure { value: Int, written: Int, places: Int, is_about: Bool }
+data Figure { value: Int, written: Int, places: Int, is_about: Bool, significant_digits: Int }
 
 // What a sentence says with a word such as "doubled".
 data Ratio { larger: Figure, smaller: Figure, times: Int }
@@ -37,8 +37,18 @@ fn audit_points(points: [Point], options: Options, asked: Int) {
     expect divides_to(ratio.times, ratio.larger.written, ratio.smaller.written)
   }
 
+  // Only a caller who sets the places can have an average rounded to a single digit.
+  averages = sentences
+    .filter(each => options.unit.places is none and each.fact is not :extremes(_))
+    .flat_map(figures_in)
+  expect averages.all(figure => not figure.is_about or figure.significant_digits >= 2)
+
   var places = asked
-  while not are_enough(places, figures, ratios) { places += 1 }
+  while not are_enough(places, figures, ratios)
+      or averages.any(figure => is_coarse(figure.value, places)) {
+    places += 1
+  }
+
   for figure in figures {
     expect figure.places == places and figure.written == rounded(figure.value, places)
     expect figure.is_about == (figure.written != figure.value)
@@ -52,6 +62,32 @@ fn are_enough(places: Int, figures: [Figure], ratios: [Ratio]) -> Bool {
     (larger, smaller) = (rounded(ratio.larger.value, places), rounded(ratio.smaller.value, places))
     divides_to(ratio.times, larger, smaller)
   })
+}
+
+// Whether it's rounded to fewer than two significant digits.
+fn is_coarse(value: Int, places: Int) -> Bool {
+  shown = rounded(value, places)
+  shown != value and shown.abs() < 10 * 12 * 10.pow(all_places - places)
+}
+
+// Each amount is rounded by itself.
+fn audit_amounts(points: [Point], options: Options, given: u8?, by_default: Int) {
+  change_unit = Unit { suffix: "lb", places: given }
+  for sentence in narrate.describe(points, Options { ..options, change_unit }).sentences {
+    [from, to] = values_behind(sentence) else continue
+    if sentence.fact is :extremes(_) { continue }
+    [amount] = figures_of([(to - from).abs()], sentence.text, "lb") else panic("it has an amount")
+    expect given is not none or not amount.is_about or amount.significant_digits >= 2
+
+    var places = given.map(asked => Int(asked)) else by_default
+    while rounded(amount.value, places) == 0
+        or (given is none and is_coarse(amount.value, places)) {
+      places += 1
+    }
+
+    expect amount.places == places and amount.written == rounded(amount.value, places)
+    expect amount.is_about == (amount.written != amount.value)
+  }
 }
 
 // A quotient rounds to 2.0 if it's at least 1.95, and under 2.05.
@@ -75,22 +111,31 @@ fn ratio_in(sentence: Sentence) -> Ratio? {
 }
 
 fn figures_in(sentence: Sentence) -> List<Figure> {
-  values = values_behind(sentence)
-  words = sentence.text.words().list()
+  figures_of(values_behind(sentence), sentence.text, "kg")
+}
+
+fn figures_of(values: [Int], text: Str, suffix: Str) -> List<Figure> {
+  words = text.words().list()
   var figures = List<Figure>()
   for at, word in words {
-    if not word.contains("kg") { continue }
-    digits = word.cut('k').0.replace(",", "")
+    if not word.contains(suffix) { continue }
+    digits = word.cut_text(suffix).0.replace(",", "")
     figures.push(Figure {
       value: values[figures.size],
       written: twelfths_in(digits),
       places: (digits.cut('.').1 else "").size,
       is_about: words[at - 1] == "about",
+      significant_digits: significant_digits_in(digits),
     })
   }
 
   expect figures.size == values.size
   figures
+}
+
+fn significant_digits_in(digits: Str) -> Int {
+  bare = digits.replace(".", "")
+  bare.size - bare.skip(0, ascii_set("-0"))
 }
 
 fn twelfths_in(digits: Str) -> Int {
@@ -154,10 +199,14 @@ test "an average that's shown is rounded as a value is" (seed: u64) {
 
     // Without averages, a unit with no places rounds nothing, so it's given some.
     places: u8? = if recorded.size > 1 and rng.below(2) == 0 { none } else { u8(rng.below(3)) }
+    amount_places: u8? = if rng.below(2) == 0 { none } else { u8(rng.below(3)) }
     var most = 0
     while recorded.any(whole => whole % 10.pow(4 - most) != 0) { most += 1 }
     options = Options { max_sentences: 1 + rng.below(10), unit: Unit { suffix: "kg", places } }
     audit_points(points, options, asked: places.map(given => Int(given)) else most)
+    if recorded.size > 1 {
+      audit_amounts(points, options, amount_places, by_default: most)
+    }
   }
 }
 
@@ -192,6 +241,24 @@ test "every small multiple is borne out, as a stretch and as an overall change" 
     for to in [from / 2, from * 2, from * 3, from * 4] {
       audit([from, to], options)
       audit([from, to, from, to], options)
+    }
+  }
+}
+
+test "counts keep their averages, and the amounts between them, recognizable" {
+  options = Options { max_sentences: each(1, 9), unit: Unit { suffix: "kg" } }
+  counts = [each(2..=4), each(1..=4)]
+  for first in -41..=41 by 2 {
+    for second in [-4, 0, 2, 10, 38] {
+      var points = List<Point>()
+      for index, total in [first, second] {
+        for at in 0..counts[index] {
+          points.push(point_of(if at == 0 { total * 10_000 } else { 0 }, period: "period {index}"))
+        }
+      }
+
+      audit_points(points, options, asked: 0)
+      audit_amounts(points, options, given: none, by_default: 0)
     }
   }
 }

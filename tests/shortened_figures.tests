@@ -54,8 +54,17 @@ fn Model.belies(self, sentence: Sentence) -> Bool {
   })
 }
 
+// Whether it's written in full, and rounded to fewer than two significant digits.
+fn Model.is_coarse(self, value: i128) -> Bool {
+  shown = @rounded(value)
+  shown != value and shown.abs() < 10 * one / 10.pow(@full_places)
+}
+
 // Adds places until nothing misleads, first to the numbers in full and then to the others.
-fn Model.settle(edit self, sentences: [Sentence]) {
+fn Model.settle(edit self, sentences: [Sentence], keeps_two_digits: Bool) {
+  averages = sentences.filter(each => each.fact is not :extremes(_)).flat_map(values_behind)
+  while keeps_two_digits and averages.any(mean => @is_coarse(mean)) { @full_places += 1 }
+
   values = sentences.flat_map(values_behind) + [0]
   small = values.filter(value => value.abs() < million)
   all_small = sentences.filter(each => values_behind(each).all(value => small.has(value)))
@@ -137,13 +146,14 @@ test "shortened figures are correctly rounded, to one place unless that would mi
 
     recorded = points.filter_map(point => point.value.map(of_value)).map(widened)
     most = if recorded.all(value => value % one == 0) { 0 } else { 1 }
+    has_averages = has_periods and Set.of(recorded).size > 1
     var model = Model {
       full_places: places.map(given => Int(given)) else most,
       short_places: 1,
-      drops_zeros: places is none and not (has_periods and Set.of(recorded).size > 1),
+      drops_zeros: places is none and not has_averages,
     }
 
-    model.settle(sentences)
+    model.settle(sentences, keeps_two_digits: places is none and has_averages)
     for sentence in sentences {
       expect figures_in(sentence.text) == values_behind(sentence).map(value => model.written(value))
     }
