@@ -21,6 +21,7 @@
 15. Shortening never changes which facts are told, their data or their positions.
 16. A program that imports the package can be released.
 17. If a series ends at least half of its range from where it began, and some stretch goes that way, I'm never told only of changes that don't.
+18. If I leave the places to the package, no average that's written in full is rounded to a single significant digit.
 
 ## Other rules
 - A multiple's word is only for the exact multiple. There's no "more than doubled".
@@ -29,7 +30,8 @@
 - A setback or a pause stays inside a rise or a fall if it's slight, doesn't go back past the stretch's start, and the series then goes on beyond where it was. It also has to be brief: no more points than half of the stretch so far, or a twentieth of the series, whichever is more.
 - With thresholds in percent, a change from zero or below is neither slight nor sharp. Unless there's a `change_unit`, its sentence gives just the two values.
 - A percentage has at most one decimal place. One that would round to 0 is "less than 0.1%", and one that would round up to 100 is "more than 99.9%".
-- An amount of a `change_unit` gets more places than that unit asks for only if it would otherwise look like zero.
+- An amount of a `change_unit` gets more places than that unit sets only if it would otherwise look like zero.
+- A whole number's final zero counts as a significant digit, so an average of 9.7 can be "about 10".
 - If all the recorded values are equal, none is called highest or lowest.
 - "Then" only joins two stretches that touch.
 - A series with no values gets one sentence that says so. If it has no points either, that sentence has no positions.

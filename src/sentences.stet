@@ -37,7 +37,7 @@ pub fn default_places(points: [Point], averaged: [Period]) -> Size? {
 
 // The places for a paragraph that tells these facts.
 pub fn places_for(told: [Fact], unit: Unit, change_unit: Unit?, by_default: Size?) -> Places {
-  if unit.places_or(by_default) is none and not unit.shortens { return Places {} }
+  if unit.places is none and by_default is none and not unit.shortens { return Places {} }
   var values = List<F64>(), averages = List<Exact>(), multiples = List<(Exact, Exact)>()
   for fact in told {
     match fact {

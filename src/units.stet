@@ -1,5 +1,6 @@
 // Writes a number with its unit.
 
+import big { Integer }
 import ./exact { Exact }
 import ./scales
 
@@ -12,7 +13,8 @@ pub data Unit {
   // Replaces the suffix after the number 1, as in " visit".
   singular_suffix: Text? = none,
   // The fewest decimal places to round to. With none, a number has all of its digits, unless
-  // averages are in use. Then it's as many as the recorded value that has the most.
+  // averages are in use. Then it's as many as the recorded value that has the most, or enough that
+  // a rounded average has two significant digits.
   places: u8? = none,
   // Writes a million or more as in "about 3.5 million". `places` is then only for smaller numbers.
   shortens: Bool = false,
@@ -31,13 +33,49 @@ data Pair {
   is_shortened: Bool = false,
 }
 
-internal fn Unit.places_or(self, default_places: Size?) -> Size? {
-  if @places is some(places) { Size(places) } else { default_places }
+// The unit's own places, or else the fewest from the default upward that leave no average coarse.
+// There's only a default where averages are in use.
+fn Unit.fewest_places(self, default_places: Size?, averages: [Exact]) -> Size? {
+  if @places is some(places) { return Size(places) }
+  var places = try default_places
+
+  // Another place never makes a number coarse, so one pass will do.
+  for number in averages {
+    while is_coarse(number, places) {
+      decreases short_of_ten(number, places)
+
+      places += 1
+    }
+  }
+
+  places
 }
 
-// Writes the size of a change, with enough places that it doesn't look like zero.
+// Whether it would be inexact, and have fewer than two significant digits. "1.0" has two.
+fn is_coarse(number: Exact, places: Size) -> Bool {
+  claim if result {
+    short_of_ten(number, places) > short_of_ten(number, places + 1)
+  }
+
+  shown = number.rounded(places)
+  prove exact.is_nearest(shown.top(), number.top() * big.power(10, places), number.bottom())
+  prove if number.top() == 0 { shown.top() == 0 }
+  prove big.power(10, places + 1) == 10 * big.power(10, places)
+  spec size = max(number.top(), -number.top())
+  prove size * big.power(10, places + 1) == 10 * (size * big.power(10, places))
+  prove if number.top() != 0 { size * big.power(10, places) > 0 }
+  prove if -10 < shown.top() < 10 {
+    -9 * number.bottom() <= shown.top() * number.bottom() <= 9 * number.bottom()
+  }
+
+  prove if -10 < shown.top() < 10 { size * big.power(10, places) < 10 * number.bottom() }
+  shown.digits.abs().compare(Integer.from_int(10)) < 0 and not shown.equals(number)
+}
+
+// Writes the size of a change, with enough places that it doesn't look like zero. One that's
+// between averages is rounded as they are.
 pub fn write_amount(amount: Exact, unit: Unit, default_places: Size? = none) -> Text {
-  asked = unit.places_or(default_places) else return write(amount, Places {}, unit)
+  asked = unit.fewest_places(default_places, [amount]) else return write(amount, Places {}, unit)
 
   // This spares a tiny amount hundreds of tries that would all round it to zero.
   fewest: Size = max(asked, amount.leading_zeros())
@@ -60,7 +98,7 @@ pub fn places_for(
     pairs.push(Pair { smaller, larger, must_keep_ratio: true })
   }
 
-  asked = unit.places_or(default_places)
+  asked = unit.fewest_places(default_places, averages)
   if unit.shortens { return places_with_shortening(pairs, asked) }
   Places { in_full: asked.map(fewest => fewest_clear_places(pairs, fewest)) }
 }
@@ -198,6 +236,11 @@ fn before_figure(number: Exact, shown: Exact, unit: Unit) -> Text {
   hedge = if shown.equals(number) { "" } else { "about " }
   sign = if shown.digits.negative { "-" } else { "" }
   "{hedge}{sign}{unit.prefix}"
+}
+
+// How far the number's size is below ten of its last place, multiplied by its bottom.
+spec fn short_of_ten(number: Exact, places: Int) -> Int {
+  max(0, 10 * number.bottom() - max(number.top(), -number.top()) * big.power(10, places))
 }
 
 // Every recorded value is a decimal. This goes by what's shown, and not by the search's own limit.
