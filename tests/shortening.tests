@@ -13,8 +13,8 @@ fn headline(values: [F64?], unit: Unit = bare, change_unit: Unit? = none) -> Tex
   narrate.describe(monthly(values), Options { max_sentences: 1, unit, change_unit }).text()
 }
 
-fn in_periods(periods: [List<F64?>]) -> Text {
-  options = Options { unit: bare, wording: Wording { preposition: "on" } }
+fn in_periods(periods: [List<F64?>], change_unit: Unit? = none) -> Text {
+  options = Options { unit: bare, change_unit, wording: Wording { preposition: "on" } }
   narrate.describe(daily(periods), options).text()
 }
 
@@ -80,6 +80,21 @@ test "averages are shortened too" {
     == "The value rose sharply, by about 177.8%, "
       + "from an average of 1.2 million in Jan to an average of about 3.3 million in Feb. "
       + "It was highest on 1 Feb and 3 Feb, tied at 4 million, and lowest on 1 Jan, at 900,000."
+}
+
+test "a shortened value's decimals add no places to the values in full" {
+  expect in_periods([[9e5, 1e7 / 3.0], [4e6, 2e6]])
+    == "The value rose sharply, by about 41.7%, "
+      + "from an average of about 2.1 million in Jan to an average of 3 million in Feb. "
+      + "It was highest on 1 Feb, at 4 million, and lowest on 1 Jan, at 900,000."
+
+  // No recorded value is under a million, though the average is.
+  expect in_periods([[-2e6, 2_000_100.25]]).starts_with("The value averaged about 50 in Jan.")
+}
+
+test "a change's unit takes its places from values of any size" {
+  expect in_periods([[2e6], [2_000_100.25, 2_000_100.75]], change_unit: each(bare, Unit {}))
+    .starts_with("The value rose slightly, by 100.50, from an average of 2 million in Jan ")
 }
 
 test "shortened values get more places if two would otherwise read alike" {
