@@ -145,7 +145,7 @@ test "shortened figures are correctly rounded, to one place unless that would mi
       narrate.describe(points, Options { max_sentences: 1 + rng.below(8), unit }).sentences
 
     recorded = points.filter_map(point => point.value.map(of_value)).map(widened)
-    most = if recorded.all(value => value % one == 0) { 0 } else { 1 }
+    most = if recorded.all(value => value.abs() >= million or value % one == 0) { 0 } else { 1 }
     has_averages = has_periods and Set.of(recorded).size > 1
     var model = Model {
       full_places: places.map(given => Int(given)) else most,
@@ -178,4 +178,31 @@ test "shortening changes no fact or position, and no word where every number is 
 
   small = points.filter(point => point.value is not some(value) or value.abs() < 5e5)
   expect narrate.describe(small, options) == narrate.describe(small, usual)
+}
+
+// Gaps keep the large values apart, so none shares an average or a change with a small one.
+test "the decimals of large values change no figure that's written in full" (
+  small: List<i16>,
+  large: List<(i32, u16)>,
+  has_periods: Bool,
+) {
+  described = [0.0, 1.0].map(weight => {
+    var values: List<F64?> = small.map(hundredths => some(F64(hundredths) / 100.0)) + [none]
+    for (whole, part) in large {
+      size = 2e6 + F64(whole).abs() + weight * F64(part) / 65_537.0
+      values.append([none, if whole < 0 { -size } else { size }])
+    }
+
+    points = List.filled_by(values.size, at => Point {
+      label: "then",
+      value: values[at],
+      period: if has_periods { "period {at / 2}" } else { none },
+    })
+
+    unit = Unit { prefix: "<", suffix: ">", shortens: true }
+    text = narrate.describe(points, Options { max_sentences: values.size + 3, unit }).text()
+    figures_in(text).filter(figure => not figure.contains("illion"))
+  })
+
+  expect described[0] == described[1]
 }
