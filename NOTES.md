@@ -35,7 +35,7 @@
 - If all the recorded values are equal, none is called highest or lowest.
 - "Then" only joins two stretches that touch.
 - A series with no values gets one sentence that says so. If it has no points either, that sentence has no positions.
-- Averages are in use whenever the points name periods and two recorded values differ, even if no average is shown or no period has one. A unit with no `places` then takes them from all the recorded values, including those in a period with no average.
+- Averages are in use whenever the points name periods and two recorded values differ, even if no average is shown or no period has one. A unit with no `places` then takes its default from the recorded values, including those in a period with no average.
 - A period with no average is a gap. If it holds a recorded value, there's no overall change, no stretch ranks first, and a list of equal averages ranks just after the missing data, though it's still told first. Even at the series' start or end, such a period is missing data that rules out an overall change, so the best stretch that goes the averages' way can rank ahead of the others.
 - Between averages, a setback's length and the series' length are counted in periods.
 - "Averaged 20 in Jan, Feb and Apr" names each period by itself, as ties are named. Only periods with no average are named together.
@@ -43,6 +43,6 @@
 - Only `describe` makes a `Change` or an `Average`. The other functions that an importer can call just read what they're given.
 - With `shortens`, a value, an average or an amount of a million or more, of either sign, is written in millions, billions or trillions. Its true size decides, so 999,999.6 with no places is "about 1,000,000".
 - For rule 8, "1,000,000" and "1 million" are the same figure. It's the number in full that gets more places, until it differs from the other at one place.
-- Two close shortened values never add places to the numbers in full. But a recorded value of any size counts where a unit takes its places from the recorded values.
+- Two close shortened values never add places to the numbers in full.
 - A shortened figure drops all of its final zeros after the point, however many places it has. A shortened amount never has more than one place.
 - Any Unicode space at the start of a suffix, such as a no-break one, serves as the space after "million". An empty suffix gets none.

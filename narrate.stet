@@ -122,15 +122,15 @@ pub fn describe(points: [Point], options: Options = Options {}) -> Description f
   chosen = ranking.fit(ranked, options.max_sentences)
 
   prove facts.leave_nothing_out(ranked, points, averaged)
-  default_places = sentences.default_places(points, averaged)
+  defaults = sentences.default_places(points, averaged, options.unit)
   writer = Writer {
     points,
     averaged,
     wording: options.wording,
     unit: options.unit,
     change_unit: options.change_unit,
-    places: sentences.places_for(chosen, options.unit, options.change_unit, default_places),
-    default_places,
+    places: sentences.places_for(chosen, options.unit, options.change_unit, defaults.for_values),
+    default_places: defaults.for_amounts,
   }
 
   var told = List<Sentence>()

@@ -30,6 +30,9 @@ fn scale_of(number: Exact) -> Scale? {
 
 pub fn is_large(number: Exact) -> Bool { scale_of(number) is not none }
 
+// The same of a recorded value. Floats are much quicker to compare.
+pub fn is_large_value(value: F64) -> Bool { value.abs() >= 10.0.powi(Scale.million.zeros) }
+
 // Rounds a number to so many places of its scale. With one, 1,234,567 becomes 1,200,000. A number
 // under a million is left as it is.
 pub fn shortened(number: Exact, places: Size) -> Exact {

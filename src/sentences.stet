@@ -6,6 +6,7 @@ import ./exact { Exact }
 import ./facts { Fact, Trend }
 import ./periods { Period }
 import ./quantity { Quantity }
+import ./scales
 import ./series { Extremes, Level, Point }
 import ./stretches { Stretch }
 import ./units { Places, Unit }
@@ -28,11 +29,22 @@ pub data Writer {
 // What a sentence calls the series, as its first words or after others.
 data Subject { opening: Text, inner: Text }
 
-// The places that a unit with none counts as asking for. An average's digits may never end, so it
-// takes them from the recorded values.
-pub fn default_places(points: [Point], averaged: [Period]) -> Size? {
-  if averaged.is_empty() { return none }
-  points.filter_map(point => point.value.map(value => Exact.of(value).places)).max()
+// The places that the `unit` and the `change_unit` start from, if they have none of their own.
+pub data DefaultPlaces { for_values: Size? = none, for_amounts: Size? = none }
+
+// An average's digits may never end, so the places come from the recorded values. One that's
+// shortened gives none to the values that are written in full.
+pub fn default_places(points: [Point], averaged: [Period], unit: Unit) -> DefaultPlaces {
+  if averaged.is_empty() { return DefaultPlaces {} }
+  var for_values: Size = 0, for_amounts: Size = 0
+  for point in points {
+    value = point.value else continue
+    places = Exact.of(value).places
+    if not (unit.shortens and scales.is_large_value(value)) { for_values = max(for_values, places) }
+    for_amounts = max(for_amounts, places)
+  }
+
+  DefaultPlaces { for_values, for_amounts }
 }
 
 // The places for a paragraph that tells these facts.

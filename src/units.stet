@@ -16,7 +16,8 @@ pub data Unit {
   // averages are in use. Then it's as many as the recorded value that has the most, or enough that
   // a rounded average has two significant digits.
   places: u8? = none,
-  // Writes a million or more as in "about 3.5 million". `places` is then only for smaller numbers.
+  // Writes a million or more as in "about 3.5 million". `places` is then only for smaller numbers,
+  // and the values take their default from just those.
   shortens: Bool = false,
 }
 

@@ -88,6 +88,10 @@ test "a shortened value's decimals add no places to the values in full" {
       + "from an average of about 2.1 million in Jan to an average of 3 million in Feb. "
       + "It was highest on 1 Feb, at 4 million, and lowest on 1 Jan, at 900,000."
 
+  // A value's size decides, whatever its sign.
+  expect in_periods([[5.0], [each(1e6, -1e6) * 1.00000025]]).contains(" an average of 5 in Jan ")
+  expect in_periods([[5.0], [each(1.0, -1.0) * 999_999.75]]).contains(" an average of 5.00 in Jan ")
+
   // No recorded value is under a million, though the average is.
   expect in_periods([[-2e6, 2_000_100.25]]).starts_with("The value averaged about 50 in Jan.")
 }
