@@ -58,6 +58,11 @@ test "any space will do before a suffix" {
   expect alone(2e6, Unit { suffix: "\u{a0}kg", shortens: true }) == "2 million\u{a0}kg"
 }
 
+test "a suffix that begins with a slash stays on its number" {
+  expect headline([9e5, 3e6], Unit { suffix: "/day", shortens: true })
+    == "The value rose sharply, by about 233.3%, from 900,000/day in Jan to 3 million/day in Feb."
+}
+
 test "a percentage is never shortened" {
   expect headline([100.0, 5e6])
     == "The value rose sharply, by 4,999,900%, from 100 in Jan to 5 million in Feb."
