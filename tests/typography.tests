@@ -76,3 +76,35 @@ test "the package's own first words aren't taken for a subject that's spelled li
   expect every_sentence(Options { wording: Wording { ..wording, subject } }, label: "May")
     == usual.map(text => text.replace("lead", subject))
 }
+
+// Tells values or averages, and the amounts between them, in full and in each scale.
+fn with_suffix(suffix: Str, has_periods: Bool) -> Text {
+  values = [9e5, 3e6, -2e9, 4e12, 5.0, 7.0]
+  points = List.filled_by(values.size, at => Point {
+    label: "then",
+    value: values[at],
+    period: if has_periods { "part {at}" } else { none },
+  })
+
+  unit = Unit { suffix, shortens: true }
+  narrate.describe(points, Options { max_sentences: 9, unit, change_unit: unit }).text()
+}
+
+// Puts the suffix in place of each "@". If it ends in a period, that also ends a sentence.
+fn filled(text: Str, suffix: Str) -> Text {
+  text.replace("@.", if suffix.ends_with(".") { "@" } else { "@." }).replace("@", suffix)
+}
+
+test "a rate or a spaced suffix joins every number alike, shortened or not" (rest: Text) {
+  has_periods = each(false, true)
+  joined = with_suffix(" @", has_periods).replace(" @", "@")
+  suffix = each("/", " ", "\u{a0}") + rest
+  expect with_suffix(suffix, has_periods) == filled(joined, suffix)
+}
+
+test "any other suffix touches a figure, and is a word apart from a scale" (rest: Text) {
+  has_periods = each(false, true)
+  parted = with_suffix(" @", has_periods).replace(" @", "@").replace("illion@", "illion @")
+  suffix = each("k", "%", "°", "-", "\\") + rest
+  expect with_suffix(suffix, has_periods) == filled(parted, suffix)
+}
