@@ -122,7 +122,7 @@ With `unit: Unit { prefix: "$", shortens: true }`, 3,456,789.5 is "about $3.5 mi
 
 - The figure is rounded to one place, with a tie away from zero, and a final ".0" is dropped. It says "about" just if it isn't exact.
 - One that rounds up to 1,000 takes the next word. There's none after trillion.
-- The word comes before the suffix, with a space added if the suffix begins without one, as in "750 trillion kg". `singular_suffix` is never used after it.
+- The word comes before the suffix, with a space added if the suffix begins without one, as in "750 trillion kg". A suffix that begins with "/" gets none, as in "3 million/day". `singular_suffix` is never used after it.
 - A number under a million is written in full, and `places` applies only to those. Where averages are in use, a `unit` takes its default places only from the recorded values that are under a million in size. If there are none, the default is 0.
 - A `change_unit` has its own `shortens`, for its amounts, and still takes its default places from all the recorded values. Percentages are never shortened.
 

@@ -226,7 +226,8 @@ pub fn write(number: Exact, places: Places, unit: Unit) -> Text {
 
 fn write_shortened(number: Exact, places: Size, unit: Unit) -> Text {
   shown = scales.shortened(number, places)
-  space = if unit.suffix.chars.first() is some(first) and not first.is_space() { " " } else { "" }
+  needs_space = unit.suffix.chars.first() is some(first) and not first.is_space() and first != '/'
+  space = if needs_space { " " } else { "" }
 
   // The word goes by the rounded number, so 999.96 million is "about 1 billion".
   "{before_figure(number, shown, unit)}{scales.unsigned_text(shown)}{space}{unit.suffix}"
