@@ -1,7 +1,7 @@
 # Notes
 
 ## Open questions
-- **What should a shortened number do where one decimal place would mislead?** The ticket on shortening asks for one place. But 1,210,000 and 1,240,000 would then both be "about 1.2 million", against rule 8, and 1,240,000 would have "doubled from about 1.2 million to about 2.5 million", against rule 9. The ticket names neither rule, so both are kept. In just those descriptions, the shortened values all get the fewest places that will do: "doubled from 1.24 million to 2.48 million". Very close values then get long, as in "1.000001 million". They could be written in full instead.
+None.
 
 ## Rules that must always hold
 1. What's called highest or lowest really is, and if other points tie with it, I'm told.
