@@ -135,6 +135,7 @@ pub fn describe(points: [Point], options: Options = Options {}) -> Description f
 
   var told = List<Sentence>()
   for index, fact in chosen {
+    // Each sentence keeps its chosen fact, so what's known of those facts holds of the result.
     invariant every at, sentence in told { identical(sentence.fact, chosen[at]) }
 
     text = writer.sentence(fact, earlier: chosen[..index])

@@ -62,14 +62,10 @@ fn is_coarse(number: Exact, places: Size) -> Bool {
   prove exact.is_nearest(shown.top(), number.top() * big.power(10, places), number.bottom())
   prove if number.top() == 0 { shown.top() == 0 }
   prove big.power(10, places + 1) == 10 * big.power(10, places)
-  spec size = max(number.top(), -number.top())
-  prove size * big.power(10, places + 1) == 10 * (size * big.power(10, places))
-  prove if number.top() != 0 { size * big.power(10, places) > 0 }
   prove if -10 < shown.top() < 10 {
     -9 * number.bottom() <= shown.top() * number.bottom() <= 9 * number.bottom()
   }
 
-  prove if -10 < shown.top() < 10 { size * big.power(10, places) < 10 * number.bottom() }
   shown.digits.abs().compare(Integer.from_int(10)) < 0 and not shown.equals(number)
 }
 
