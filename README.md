@@ -110,7 +110,7 @@ A rounded number says "about". If the unit has `places`, every value that a desc
 
 Only the values in the chosen sentences count, and one close pair lengthens them all.
 
-An average that's shown counts as a value. Where averages are in use, a `unit` or `change_unit` with no `places` starts from a default, which is as many as the recorded value that has the most.
+An average that's shown counts as a value. Where averages are in use, a `unit` or `change_unit` with no `places` starts from a default, which is as many as the recorded value that has the most. The values in full then share the fewest places that will do, from that default upward.
 
 If the `unit` has no `places`, there's one more rule: every average that's shown in full is exact, or has at least two significant digits as it's written. "1.0" has two, and "0.5" has one. So the averages of whole numbers may read "0.5", "about 0.67" or "about 23". If a `change_unit` has no `places`, each amount between averages needs the same, and gets its places by itself.
 
@@ -173,7 +173,7 @@ The proofs leave out:
 
 ## What's only tested
 
-- **The words,** including "then", units, rounding, and the figures of percentages and amounts. tests/reader.tests reads the finished sentences back and checks them against the data, for thousands of series, with varied thresholds, units, wording and sentence limits. tests/figures.tests checks the rounding of whole descriptions against a plain model, and counts the significant digits of averages and of the amounts between them. tests/shortened_figures.tests does so for shortened ones, and checks that shortening changes no fact or position. tests/shortening.tests has examples of them. tests/typography.tests checks spaces and full stops. tests/averages.tests checks that changes between averages read as those between values do, and the text of each `total()`. tests/periods.tests has examples of the other sentences about periods.
+- **The words,** including "then", units, rounding, and the figures of percentages and amounts. tests/reader.tests reads the finished sentences back and checks them against the data, for thousands of series, with varied thresholds, units, wording and sentence limits. tests/figures.tests checks the rounding of whole descriptions against a plain model, including the two significant digits of averages and of the amounts between them. tests/shortened_figures.tests has a model of shortened descriptions, and checks that shortening changes no fact or position. tests/shortening.tests has examples of them. tests/typography.tests checks spaces and full stops. tests/averages.tests checks that changes between averages read as those between values do, and the text of each `total()`. tests/periods.tests has examples of the other sentences about periods.
 - **Which setbacks stay inside a stretch, when there's an overall change, a constant value or a list of equal averages to tell, the rest of the ranking, and the reading order.** tests/choice.tests compares those with a plain model of "How it chooses", at every sentence limit. tests/impression.tests checks that a series that ends far from where it began isn't told only by the stretches that go the other way.
 - **Which `Problem` a refusal gives.**
 - **What an importer can call.** test/importer.sh checks the list, in which only `describe` makes facts.

@@ -76,6 +76,15 @@ fn main() {
     "missing for #1, #3, #5 and 499,997 other points",
     at => if at % 2 == 0 { F64(at) } else { none },
   )
+  check(
+    "a sawtooth whose falls outweigh its rises, until a gap",
+    "rose from -750,005 in #999995 to -750,001 in #999996",
+    at => match size - at {
+      1 => 0.0
+      2 => none
+      else => F64(at / 4 - size - at % 4)
+    },
+  )
 
   check_periods(
     "a noisy climb in weeks",
