@@ -177,5 +177,5 @@ The proofs leave out:
 - **Which setbacks stay inside a stretch, when there's an overall change, a constant value or a list of equal averages to tell, the rest of the ranking, and the reading order.** tests/choice.tests compares those with a plain model of "How it chooses", at every sentence limit. tests/impression.tests checks that a series that ends far from where it began isn't told only by the stretches that go the other way.
 - **Which `Problem` a refusal gives.**
 - **What an importer can call.** test/importer.sh checks the list, in which only `describe` makes facts.
-- **Releasing a program that adds the package.** slow/release.sh releases each example above, and checks what it prints. A program's first release proves much of the package again, which takes about a minute and a half. So `stet test --scripts` doesn't run that script.
+- **Releasing a program that adds the package.** slow/release.sh releases each example above, and checks what it prints. A program's first release proves much of the package again, which takes about two minutes. So `stet test --scripts` doesn't run that script.
 - **Size.** test/large.stet describes a million points. That takes one to three seconds for everyday values. Exact arithmetic on values such as 1e-300 is slower, and took up to 17 seconds. A million points in weeks take about a second, and took up to 10 seconds for values of every magnitude. The script also writes descriptions of 100,000 sentences, which take under a second for everyday values, and took up to 5 seconds for values of every magnitude. Shortening adds up to half a second to those.

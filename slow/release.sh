@@ -1,6 +1,6 @@
 #!/bin/sh
 # Releases programs that add the package, as README.md says to. Run it from the package's top. With
-# nothing cached it takes a minute and a half, as a program's release proves much of the package
+# nothing cached it takes about two minutes, as a program's release proves much of the package
 # again.
 set -eu
 
