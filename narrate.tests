@@ -195,6 +195,14 @@ test "the user's words, units and thresholds are used" {
   expect headline([4.0, 4.0], options) == "The lake stayed at 4°C from Jan to Feb."
 }
 
+test "a singular suffix follows the figure 1, whatever its sign and even if it's rounded" {
+  unit = Unit { suffix: " points", singular_suffix: " point", places: 0 }
+  expect headline([-1.0, 1.2], Options { unit })
+    == "The value rose from -1 point in Jan to about 1 point in Feb."
+  expect headline([-1.0, 1.2], Options { unit: Unit { ..unit, places: 1 } })
+    == "The value rose from -1.0 points in Jan to 1.2 points in Feb."
+}
+
 test "an opening subject is used exactly as written" {
   wording = Wording { subject: "mg of lead", opening_subject: "mg of lead" }
   expect paragraph([1.0, 3.5], Options { wording })
@@ -237,6 +245,16 @@ test "a refusal says what's wrong, and where" {
   expect Problem.blank_label(1).text() == "the label at position 1 is blank"
   expect Problem.not_finite(2).text().starts_with("the value at position 2 isn't finite")
   expect Problem.bad_thresholds.text().ends_with("0 <= slight_below <= sharp_from")
+}
+
+test "bad thresholds are refused first, and then the first bad point, its value before its label" {
+  blank_first = [Point { label: " ", value: 1.0 }, Point { label: "Feb", value: F64.nan() }]
+  both_first = [Point { label: " ", value: F64.nan() }, Point { label: "Feb", value: 1.0 }]
+  expect describe(blank_first) fails :blank_label(0)
+  expect describe(both_first) fails :not_finite(0)
+
+  thresholds = Thresholds { slight_below: -1.0 }
+  expect describe(blank_first, Options { thresholds }) fails :bad_thresholds
 }
 
 test "a blank subject or verb is refused" {

@@ -44,6 +44,19 @@ test "changes are between averages, and extremes are those of single points" {
   expect positions(periods) == [[0, 1, 2, 3, 4, 5, 6], [0, 5]]
 }
 
+test "a name that comes back later is another period" {
+  points = daily([[1.0, 3.0], [8.0], [3.0, 5.0]])
+    .map(point => Point { ..point, period: if point.period == "Feb" { "recess" } else { "term" } })
+  described = narrate.describe(points, usual)
+  expect described.text()
+    == "Overall, the value doubled from an average of 2 in term to an average of 4 in term. "
+      + "It quadrupled from an average of 2 in term to an average of 8 in recess. "
+      + "It then halved from an average of 8 in recess to an average of 4 in term. "
+      + "It was highest on 1 Feb, at 8, and lowest on 1 Jan, at 1."
+  expect described.sentences.map(sentence => sentence.positions)
+    == [[0, 1, 2, 3, 4], [0, 1, 2], [2, 3, 4], [0, 2]]
+}
+
 test "a multiple of averages is exact, and its figures bear it out" {
   expect headline([[1.0, 0.0, 0.0], [1.0, 1.0, 0.0]])
     == "The value doubled from an average of about 0.33 in Jan to an average of about 0.67 in Feb."
@@ -192,6 +205,18 @@ test "averages that rose by half of their range across a gap have their best ris
       + "Among the recorded values, it was highest on 1 Oct and 2 Oct, tied at 130, "
       + "and lowest on 1 Apr and 2 Apr, tied at 70. "
       + "Data is missing for 2 Sep, so there is no average for Sep."
+}
+
+test "an unfinished last period lets a stretch lead, if the averages moved by half their range" {
+  earlier: List<List<F64?>> = [[50.0], [100.0], [95.0], [90.0], [85.0], [80.0]]
+  three = Options { ..usual, max_sentences: 3 }
+  expect paragraph(earlier + [[75.0], [60.0, none]], three)
+    == "The value doubled from an average of 50 in Jan to an average of 100 in Feb. "
+      + "Among the recorded values, it was highest on 1 Feb, at 100, and lowest on 1 Jan, at 50. "
+      + "Data is missing for 2 Aug, so there is no average for Aug."
+  expect paragraph(earlier + [[74.0], [60.0, none]], three).starts_with(
+    "The value fell sharply, by 26%, from an average of 100 in Feb to an average of 74 in Jul. "
+  )
 }
 
 test "neighboring periods with no average are named together, and the rest are counted" {

@@ -106,6 +106,13 @@ test "a change's unit takes its places from values of any size" {
     .starts_with("The value rose slightly, by 100.50, from an average of 2 million in Jan ")
 }
 
+test "the values and the amounts of one description each have their own default places" {
+  expect in_periods([[0.0, 1.0, 1.0], [2_000_000.25, 4e6]], change_unit: Unit {})
+    == "The value rose sharply, by about 2,999,999.46, "
+      + "from an average of about 0.67 in Jan to an average of about 3 million in Feb. "
+      + "It was highest on 2 Feb, at 4 million, and lowest on 1 Jan, at 0.00."
+}
+
 test "shortened values get more places if two would otherwise read alike" {
   expect headline([1_210_000.0, 1_243_000.0])
     .ends_with(" from 1.21 million in Jan to about 1.24 million in Feb.")
@@ -143,6 +150,11 @@ test "a number just under a million doesn't read the same as one that's shortene
     .ends_with(" from about 1,000,000 in Jan to about 1.1 million in Feb.")
 }
 
+test "a negative number in full is told from a shortened figure that has its one place" {
+  expect headline([-1_400_000.0, -999_999.6], Unit { ..bare, places: 0 })
+    == "The value rose from -1.4 million in Jan to about -1,000,000 in Feb."
+}
+
 test "shortened figures bear out a multiple" {
   expect headline([1_240_000.0, 2_480_000.0])
     == "The value doubled from 1.24 million in Jan to 2.48 million in Feb."
@@ -158,4 +170,9 @@ test "shortened figures bear out a multiple" {
   // With 1.3 million, the ratio would be under 1.95 however many places the other end had.
   expect in_periods([[2e6, 0.0, 0.0], [4e6, 0.0, 0.0]])
     .contains(" of about 666,667 in Jan to an average of about 1.33 million in Feb.")
+}
+
+test "a shortened end of a multiple is checked against the other end's own places" {
+  expect headline([666_666.6, 1_333_333.2], Unit { ..bare, places: 1 })
+    == "The value doubled from 666,666.6 in Jan to about 1.3 million in Feb."
 }
