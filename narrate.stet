@@ -122,17 +122,7 @@ pub fn describe(points: [Point], options: Options = Options {}) -> Description f
   chosen = ranking.fit(ranked, options.max_sentences)
 
   prove facts.leave_nothing_out(ranked, points, averaged)
-  defaults = sentences.default_places(points, averaged, options.unit)
-  writer = Writer {
-    points,
-    averaged,
-    wording: options.wording,
-    unit: options.unit,
-    change_unit: options.change_unit,
-    places: sentences.places_for(chosen, options.unit, options.change_unit, defaults.for_values),
-    default_places: defaults.for_amounts,
-  }
-
+  writer = Writer(chosen, points, averaged, options.wording, options.unit, options.change_unit)
   var told = List<Sentence>()
   for index, fact in chosen {
     // Each sentence keeps its chosen fact, so what's known of those facts holds of the result.

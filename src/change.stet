@@ -2,6 +2,7 @@
 
 import ./exact { Exact }
 import ./quantity { Quantity }
+import ./units { Unit }
 
 pub type Direction = rise | fall | flat
 pub type Strength = slight | moderate | sharp
@@ -63,6 +64,11 @@ internal fn Change.between(from: V, to: V, thresholds: Thresholds) -> Change<V> 
 
 // How far the value moved, in the series' units.
 pub fn amount_of<V: Quantity>(from: V, to: V) -> Exact { from.exact().distance_to(to.exact()) }
+
+// A change that's told as an amount of a unit is never told as a multiple.
+pub fn multiple_told<V: Quantity>(change: Change<V>, change_unit: Unit?) -> Multiple? {
+  if change_unit is none { change.multiple } else { none }
+}
 
 pub fn direction_of<V: Quantity>(from: V, to: V) -> Direction {
   claim result.leads(from, to)

@@ -1,82 +1,41 @@
 // Puts each fact into English. Nothing here decides what's true.
 
 import ./average { Average }
-import ./change { Change, Direction, Multiple, Percent, amount_of }
-import ./exact { Exact }
+import ./change { Change, Direction, Percent, amount_of, multiple_told }
 import ./facts { Fact, Trend }
 import ./periods { Period }
 import ./quantity { Quantity }
-import ./scales
+import ./rounding { Rounding }
 import ./series { Extremes, Level, Point }
 import ./stretches { Stretch }
-import ./units { Places, Unit }
+import ./units { Unit }
 import ./wording {
   Wording, capitalized, list_averaged, list_points, list_runs, with_period, with_preposition,
 }
 
-pub data Writer {
+pub type Writer {
   points: [Point],
   averaged: [Period],
-  wording: Wording,
-  unit: Unit,
+  wording: read Wording,
+  unit: read Unit,
   change_unit: Unit?,
-  // What every value in the paragraph is rounded to, which may be more than the unit asks for.
-  places: Places,
-  // What a `change_unit` with no places of its own asks for.
-  default_places: Size?,
+  rounding: Rounding,
 }
 
 // What a sentence calls the series, as its first words or after others.
 data Subject { opening: Text, inner: Text }
 
-// The places that the `unit` and the `change_unit` start from, if they have none of their own.
-pub data DefaultPlaces { for_values: Size? = none, for_amounts: Size? = none }
-
-// An average's digits may never end, so the places come from the recorded values. One that's
-// shortened gives none to the values that are written in full.
-pub fn default_places(points: [Point], averaged: [Period], unit: Unit) -> DefaultPlaces {
-  if averaged.is_empty() { return DefaultPlaces {} }
-  var for_values: Size = 0, for_amounts: Size = 0
-  for point in points {
-    value = point.value else continue
-    places = Exact.of(value).places
-    if not (unit.shortens and scales.is_large_value(value)) { for_values = max(for_values, places) }
-    for_amounts = max(for_amounts, places)
-  }
-
-  DefaultPlaces { for_values, for_amounts }
-}
-
-// The places for a paragraph that tells these facts.
-pub fn places_for(told: [Fact], unit: Unit, change_unit: Unit?, by_default: Size?) -> Places {
-  if unit.places is none and by_default is none and not unit.shortens { return Places {} }
-  var values = List<F64>(), averages = List<Exact>(), multiples = List<(Exact, Exact)>()
-  for fact in told {
-    match fact {
-      :overall(trend) | :stretch(trend) => {
-        values.extend([trend.change.from, trend.change.to])
-        if ends_of_multiple(trend.change, change_unit) is some(ends) { multiples.push(ends) }
-      }
-      :overall_of_averages(trend) | :stretch_of_averages(trend) => {
-        averages.extend([trend.change.from.exact(), trend.change.to.exact()])
-        if ends_of_multiple(trend.change, change_unit) is some(ends) { multiples.push(ends) }
-      }
-      :extremes(extremes) => values.extend([extremes.highest.value, extremes.lowest.value])
-      :constant(level) => values.push(level.value)
-      :equal_averages(all) => averages.push(all[0].exact())
-      :missing(_) | :no_data(_) => {}
-    }
-  }
-
-  units.places_for(values, averages, multiples, unit, by_default)
-}
-
-fn ends_of_multiple<V: Quantity>(change: Change<V>, change_unit: Unit?) -> (Exact, Exact)? {
-  multiple_told(change, change_unit).map(_ => (change.from.exact(), change.to.exact()))
-}
-
-fn multiple_told<V: Quantity>(change: Change<V>, change_unit: Unit?) -> Multiple? {
-  if change_unit is none { change.multiple } else { none }
+// A writer for the paragraph that tells these facts.
+pub fn Writer.new(
+  told: [Fact],
+  points: [Point],
+  averaged: [Period],
+  wording: Wording,
+  unit: Unit,
+  change_unit: Unit?,
+) -> Writer {
+  rounding = Rounding(told, points, averaged, unit, change_unit)
+  Writer { points, averaged, wording, unit, change_unit, rounding }
 }
 
 // `earlier` has the facts that the paragraph has told so far.
@@ -174,7 +133,8 @@ fn Writer.verb_phrase<V: Quantity>(self, change: Change<V>) -> Text {
 // from 0%" would read as a percentage of zero.
 fn Writer.size_of<V: Quantity>(self, change: Change<V>) -> Text? {
   if @change_unit is some(unit) {
-    return units.write_amount(amount_of(change.from, change.to), unit, @default_places)
+    amount = amount_of(change.from, change.to)
+    return units.write(amount, @rounding.amount_places(amount, unit), unit)
   }
 
   percent_text(try change.percent)
@@ -220,7 +180,9 @@ fn Writer.missing(self, positions: [Size]) -> Text {
   "{clause}, so there is no average for {gaps}"
 }
 
-fn Writer.value(self, value: any Quantity) -> Text { units.write(value.exact(), @places, @unit) }
+fn Writer.value(self, value: any Quantity) -> Text {
+  units.write(value.exact(), @rounding.value_places, @unit)
+}
 
 // As in "20 in Jan".
 fn Writer.average(self, mean: Average) -> Text { "{@value(mean)} {@during(mean.period)}" }
