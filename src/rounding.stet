@@ -8,10 +8,9 @@ import ./periods { Period }
 import ./quantity { Quantity }
 import ./scales
 import ./series { Point }
-import ./units { Places, Unit }
+import ./units { Form, Places, Unit }
 
 const usual_short_places = 1
-const all_digits = Places { in_full: none, shortened: usual_short_places }
 
 // A description's values and averages all share their places, while each amount gets its own.
 pub type Rounding { pub readonly value_places: Places, amount_default: Size? }
@@ -24,15 +23,12 @@ data Numbers {
   multiples: List<(Exact, Exact)> = [],
 }
 
-// Two numbers whose figures a reader will compare. Beside a word such as "doubled", it isn't enough
-// that they differ.
-data Pair {
-  smaller: Exact,
-  larger: Exact,
-  must_keep_ratio: Bool = false,
-  // Whether its places are those of shortened figures, which leave a number under a million alone.
-  is_shortened: Bool = false,
-}
+// Two true numbers, never rounded ones, whose figures a reader will compare. Beside a word such as
+// "doubled", it isn't enough that the figures differ.
+data Pair { lower: Exact, higher: Exact, must_keep_ratio: Bool = false }
+
+// A search tries places for the figures of one form. The other form keeps the places in `beside`.
+data Search { form: Form, beside: Places }
 
 // The rounding for the paragraph that tells these facts.
 pub fn Rounding.new(
@@ -44,7 +40,7 @@ pub fn Rounding.new(
 ) -> Rounding {
   (value_default, amount_default) = default_places(points, averaged, unit)
   value_places = if unit.places is none and value_default is none and not unit.shortens {
-    all_digits
+    Places {}
   } else {
     shared_places(numbers_in(told, change_unit), unit, value_default)
   }
@@ -55,12 +51,21 @@ pub fn Rounding.new(
 // The fewest places, from the unit's starting places upward, at which the size of a change doesn't
 // look like zero.
 pub fn Rounding.amount_places(self, amount: Exact, change_unit: Unit) -> Places {
-  start = starting_places(change_unit, @amount_default, [amount]) else return all_digits
+  usual = usual_places(change_unit)
+  start = starting_places(change_unit, @amount_default, [amount]) else return usual
 
   // This spares a tiny amount hundreds of tries that would all round it to zero.
   fewest: Size = max(start, amount.leading_zeros())
-  pair = Pair { smaller: Exact.whole(0), larger: amount }
-  Places { in_full: fewest_clear_places([pair], fewest), shortened: usual_short_places }
+  pair = Pair { lower: Exact.whole(0), higher: amount }
+
+  // A shortened amount can't look like zero, so it keeps its usual place.
+  search = Search { form: :in_full, beside: Places {} }
+  Places { ..usual, in_full: fewest_clear_places([pair], search, fewest) }
+}
+
+// Before any search, a number in full has all of its digits.
+fn usual_places(unit: Unit) -> Places {
+  Places { shortened: if unit.shortens { usual_short_places } else { none } }
 }
 
 // The defaults for values and for amounts, which serve a unit that sets no places. An average's
@@ -146,40 +151,41 @@ fn ends_of_multiple<V: Quantity>(change: Change<V>, change_unit: Unit?) -> (Exac
 fn shared_places(numbers: Numbers, unit: Unit, value_default: Size?) -> Places {
   var pairs = neighbors(numbers.values + [0.0], numbers.averages)
   for (from, to) in numbers.multiples {
-    (smaller, larger) = if from.is_below(to) { (from, to) } else { (to, from) }
-    pairs.push(Pair { smaller, larger, must_keep_ratio: true })
+    (lower, higher) = if from.is_below(to) { (from, to) } else { (to, from) }
+    pairs.push(Pair { lower, higher, must_keep_ratio: true })
   }
 
-  start = starting_places(unit, value_default, numbers.averages)
-  if unit.shortens { return places_with_shortening(pairs, start) }
-  in_full = start.map(fewest => fewest_clear_places(pairs, fewest))
-  Places { in_full, shortened: usual_short_places }
-}
-
-// The numbers in full are settled first, beside the usual shortened figures. So 999,999.6 keeps its
-// place beside "1 million", and shortened figures only get longer where nothing else would do.
-fn places_with_shortening(pairs: [Pair], asked: Size?) -> Places {
-  full_pairs = pairs.filter(pair => not pair.rests_on_short_places()).map(pair => Pair {
-    smaller: scales.shortened(pair.smaller, usual_short_places),
-    larger: scales.shortened(pair.larger, usual_short_places),
-    must_keep_ratio: pair.must_keep_ratio,
-  })
-
-  in_full = asked.map(fewest => fewest_clear_places(full_pairs, fewest))
-  var short_pairs = pairs.filter(pair => pair.rests_on_short_places())
-  for edit pair in short_pairs {
-    pair.is_shortened = true
-    if in_full is some(places) and not scales.is_large(pair.smaller) {
-      pair.smaller = pair.smaller.rounded(places)
+  var places = usual_places(unit)
+  var full_pairs = List<Pair>(), short_pairs = List<Pair>()
+  for pair in take pairs {
+    match pair.form_to_lengthen(places) {
+      :in_full => full_pairs.push(pair)
+      :shortened => short_pairs.push(pair)
     }
   }
 
-  Places { in_full, shortened: fewest_clear_places(short_pairs, usual_short_places) }
+  // The numbers in full are settled first, beside the usual shortened figures. So 999,999.6 keeps
+  // its place beside "1 million", and shortened figures only grow where nothing else would do.
+  if starting_places(unit, value_default, numbers.averages) is some(start) {
+    search = Search { form: :in_full, beside: places }
+    places.in_full = fewest_clear_places(full_pairs, search, start)
+  }
+
+  if places.shortened is some(start) {
+    search = Search { form: :shortened, beside: places }
+    places.shortened = fewest_clear_places(short_pairs, search, start)
+  }
+
+  places
 }
 
-// If just one end of a multiple is shortened, the other has six figures already.
-fn Pair.rests_on_short_places(self) -> Bool {
-  scales.is_large(@larger) and (@must_keep_ratio or scales.is_large(@smaller))
+// Decides which figures get more places if this pair isn't clear. Where the pair has one of each
+// form, it's the one in full. That may be the higher number, as -999,999.6 is beside -1 million,
+// since a number's size decides its form. But a multiple's end in full has six digits already, so
+// there it's the shortened end. That's always the higher, since a multiple is never negative.
+fn Pair.form_to_lengthen(self, places: Places) -> Form {
+  if places.form_of(@higher) == :in_full { return :in_full }
+  if @must_keep_ratio { :shortened } else { places.form_of(@lower) }
 }
 
 // Rounding keeps numbers in order, so they all look different if each does from the next.
@@ -191,30 +197,38 @@ fn neighbors(take values: List<F64>, averages: [Exact]) -> List<Pair> {
   if not averages.is_empty() { numbers.sort_with((a, b) => a.is_below(b)) }
 
   var pairs =
-    List.filled_by(numbers.size - 1, at => Pair { smaller: numbers[at], larger: numbers[at + 1] })
-  pairs.retain(pair => pair.smaller.is_below(pair.larger))
+    List.filled_by(numbers.size - 1, at => Pair { lower: numbers[at], higher: numbers[at + 1] })
+  pairs.retain(pair => pair.lower.is_below(pair.higher))
   pairs
 }
 
 // Another place can blur a pair that was clear, as it does 1.49 and 1.51, so the pairs are checked
 // again until none needs more. Each goes as far as it needs at once, which keeps the passes few.
-fn fewest_clear_places(pairs: [Pair], fewest: Size) -> Size {
+fn fewest_clear_places(pairs: [Pair], search: Search, fewest: Size) -> Size {
   claim result >= fewest
-  claim every pair in pairs { pair.is_clear_at(result) or pair.ample_places() <= result }
+
+  // It doesn't give up on a pair before its own limit. This covers averages too, but it trusts
+  // `ample_places`, and would still hold if that were too few.
   claim every pair in pairs {
-    pair.is_clear_at(result) or pair.rounds_no_decimal_at(result)
+    pair.is_clear_at(search, result) or pair.ample_places(search) <= result
+  }
+
+  // Nor does it give up while it's still rounding a recorded value. This goes by what's shown, and
+  // trusts no limit, but it can't cover an average, whose digits may never end.
+  claim every pair in pairs {
+    pair.is_clear_at(search, result) or pair.rounds_no_decimal_at(search, result)
   }
 
   claim every fewer in fewest..result {
-    any pair in pairs { not pair.is_clear_at(fewer) }
+    any pair in pairs { not pair.is_clear_at(search, fewer) }
   }
 
   var all = fewest  // With this many, every pair is clear.
   for at, pair in pairs {
-    invariant every earlier in pairs[..at] { earlier.ample_places() <= all }
-    invariant every earlier in pairs[..at] { earlier.rounds_no_decimal_from(all) }
+    invariant every earlier in pairs[..at] { earlier.ample_places(search) <= all }
+    invariant every earlier in pairs[..at] { earlier.rounds_no_decimal_from(search, all) }
 
-    all = max(all, pair.ample_places())
+    all = max(all, pair.ample_places(search))
   }
 
   var places = fewest
@@ -225,10 +239,10 @@ fn fewest_clear_places(pairs: [Pair], fewest: Size) -> Size {
     for at, pair in pairs {
       invariant tried <= places <= all
       invariant if places == tried and tried < all {
-        every passed in pairs[..at] { passed.is_clear_at(tried) }
+        every passed in pairs[..at] { passed.is_clear_at(search, tried) }
       }
 
-      while places < all and not pair.is_clear_at(places) { places += 1 }
+      while places < all and not pair.is_clear_at(search, places) { places += 1 }
     }
 
     if places == tried { return places }
@@ -238,25 +252,29 @@ fn fewest_clear_places(pairs: [Pair], fewest: Size) -> Size {
 // With this many places, two decimals aren't rounded at all. A third always is, but two numbers
 // differ by at least their last place over both divisors. The divisors' digits are counted twice,
 // which also leaves enough figures for a ratio.
-fn Pair.ample_places(self) -> Size {
-  claim @rounds_no_decimal_from(result)
+fn Pair.ample_places(self, search: Search) -> Size {
+  claim @rounds_no_decimal_from(search, result)
 
   // Shortening moves whole digits to after the point.
-  moved = if @is_shortened { scales.most_zeros } else { 0 }
-  max(@smaller.places, @larger.places)
+  moved = if search.form == :shortened { scales.most_zeros } else { 0 }
+  max(@lower.places, @higher.places)
     + moved
-    + 2 * (@smaller.divisor_digits() + @larger.divisor_digits())
+    + 2 * (@lower.divisor_digits() + @higher.divisor_digits())
 }
 
-fn Pair.is_clear_at(self, places: Size) -> Bool {
-  (low, high) = (@shown(@smaller, places), @shown(@larger, places))
+fn Pair.is_clear_at(self, search: Search, places: Size) -> Bool {
+  tried = search.trying(places)
+  (low, high) = (tried.shown(@lower), tried.shown(@higher))
   if not @must_keep_ratio { return not low.equals(high) }
-  true_ratio = @larger.divided_by(@smaller, places: 1)
+  true_ratio = @higher.divided_by(@lower, places: 1)
   not low.is_zero() and high.divided_by(low, places: 1).equals(true_ratio)
 }
 
-fn Pair.shown(self, number: Exact, places: Size) -> Exact {
-  if @is_shortened { scales.shortened(number, places) } else { number.rounded(places) }
+fn Search.trying(self, places: Size) -> Places {
+  match @form {
+    :in_full => Places { ..@beside, in_full: places }
+    :shortened => Places { ..@beside, shortened: places }
+  }
 }
 
 // How far the number's size is below ten of its last place, multiplied by its bottom.
@@ -264,19 +282,25 @@ spec fn short_of_ten(number: Exact, places: Int) -> Int {
   max(0, 10 * number.bottom() - max(number.top(), -number.top()) * big.power(10, places))
 }
 
-// Every recorded value is a decimal. This goes by what's shown, and not by the search's own limit.
-spec fn Pair.rounds_no_decimal_at(self, places: Size) -> Bool {
+// Every recorded value is a decimal.
+spec fn Pair.rounds_no_decimal_at(self, search: Search, places: Size) -> Bool {
   opaque
 
-  @keeps_if_decimal(@smaller, places) and @keeps_if_decimal(@larger, places)
+  search.keeps_if_decimal(@lower, places) and search.keeps_if_decimal(@higher, places)
 }
 
-spec fn Pair.rounds_no_decimal_from(self, fewest: Size) -> Bool {
+spec fn Pair.rounds_no_decimal_from(self, search: Search, fewest: Size) -> Bool {
   every places: Size {
-    if places >= fewest { @rounds_no_decimal_at(places) }
+    if places >= fewest { @rounds_no_decimal_at(search, places) }
   }
 }
 
-spec fn Pair.keeps_if_decimal(self, number: Exact, places: Size) -> Bool {
-  if number.divisor is none and @shown(number, places) returns shown { shown.is_same_as(number) }
+// A number of the other form isn't this search's to round.
+spec fn Search.keeps_if_decimal(self, number: Exact, places: Size) -> Bool {
+  if number.divisor is none
+      and @trying(places).form_of(number) returns form
+      and form == @form
+      and @trying(places).shown(number) returns shown {
+    shown.is_same_as(number)
+  }
 }

@@ -38,31 +38,37 @@ test "an average is told from the values around it, unless it equals one" {
   expect places_from_zero(Numbers { values: [0.333], averages: [third] }) == 4
   numbers = Numbers { values: [0.5, 2.0], averages: [half, third, Exact.whole(2).over(6)] }
   expect places_from_zero(numbers) == 1
-  cents = Places { ..all_digits, in_full: 2 }
+  cents = Places { in_full: 2 }
   expect units.write(third, cents, Unit {}) == "about 0.33"
     and units.write(half, cents, Unit {}) == "0.50"
   expect written_amount(Exact.whole(1).over(3000), Unit { places: 0 }) == "about 0.0003"
 }
 
+fn expect_clear_with_ample_places(pair: Pair, form: Form) {
+  search = Search { form, beside: Places {} }
+  ample = pair.ample_places(search)
+  expect pair.is_clear_at(search, ample) and pair.is_clear_at(search, ample + 1)
+}
+
 test "the closest averages, and the smallest multiples, are clear with ample places" {
   count = each(1..=120) * each(1, 9_999)
   unit = Exact.of(each(1.0, 0.001))
-  smaller = unit.over(count + 1)
+  lower = unit.over(count + 1)
   for pair in [
-    Pair { smaller: Exact.whole(0), larger: smaller },
-    Pair { smaller, larger: unit.over(count) },
-    Pair { smaller, larger: smaller.times_int(each(2..=4)), must_keep_ratio: true },
+    Pair { lower: Exact.whole(0), higher: lower },
+    Pair { lower, higher: unit.over(count) },
+    Pair { lower, higher: lower.times_int(each(2..=4)), must_keep_ratio: true },
   ] {
-    expect pair.is_clear_at(pair.ample_places()) and pair.is_clear_at(pair.ample_places() + 1)
+    expect_clear_with_ample_places(pair, :in_full)
   }
 }
 
 test "the closest large averages are clear with ample places" {
   count = each(1..=40) * each(1, 9_999)
   base = Exact.of(each(1e6, -2e9, 1e12, 1e20))
-  smaller = base.plus(each(Exact.whole(0), Exact.whole(1).over(count + 1)))
-  pair = Pair { smaller, larger: base.plus(Exact.whole(1).over(count)), is_shortened: true }
-  expect pair.is_clear_at(pair.ample_places()) and pair.is_clear_at(pair.ample_places() + 1)
+  lower = base.plus(each(Exact.whole(0), Exact.whole(1).over(count + 1)))
+  pair = Pair { lower, higher: base.plus(Exact.whole(1).over(count)) }
+  expect_clear_with_ample_places(pair, :shortened)
 }
 
 test "an amount gets more places only if it would look like zero" {

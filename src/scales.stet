@@ -10,6 +10,7 @@ table Scale | zeros: Size {
 }
 
 pub const most_zeros = Scale.trillion.zeros
+const a_million = Scale.million.size()
 
 fn Scale.size(self) -> Exact { Exact.power_of_ten(@zeros) }
 
@@ -28,7 +29,12 @@ fn scale_of(number: Exact) -> Scale? {
   reached
 }
 
-pub fn is_large(number: Exact) -> Bool { scale_of(number) is not none }
+// Whether it's a million or more, whatever its sign.
+pub fn is_large(number: Exact) -> Bool {
+  claim result == reaches(number, 1_000_000)
+
+  not number.abs().is_below(a_million)
+}
 
 // The same of a recorded value. Floats are much quicker to compare.
 pub fn is_large_value(value: F64) -> Bool { value.abs() >= 10.0.powi(Scale.million.zeros) }

@@ -18,16 +18,39 @@ pub data Unit {
   shortens: Bool = false,
 }
 
-// What numbers are rounded to. With no places, one that's written in full has all of its digits.
-pub data Places { in_full: Size?, shortened: Size }
+// As in "1,234,567" and "1.2 million".
+pub type Form = in_full | shortened
 
-// Only a decimal can do without places.
-pub fn write(number: Exact, places: Places, unit: Unit) -> Text {
-  if unit.shortens and scales.is_large(number) {
-    return write_shortened(number, places.shortened, unit)
+// What the numbers of each form are rounded to.
+pub data Places {
+  // With none, a number in full has all of its digits, which only a decimal can have.
+  in_full: Size? = none,
+  // With none, no number is shortened.
+  shortened: Size? = none,
+}
+
+pub fn Places.form_of(self, number: Exact) -> Form {
+  if @shortened is not none and scales.is_large(number) { :shortened } else { :in_full }
+}
+
+// The number that a reader sees.
+pub fn Places.shown(self, number: Exact) -> Exact {
+  if @shortened is some(places) and @form_of(number) == :shortened {
+    return scales.shortened(number, places)
   }
 
-  shown = number.rounded(places.in_full else number.places)
+  if @in_full is some(places) { number.rounded(places) } else { number }
+}
+
+pub fn write(number: Exact, places: Places, unit: Unit) -> Text {
+  match places.form_of(number) {
+    :in_full => write_in_full(number, places, unit)
+    :shortened => write_shortened(number, places, unit)
+  }
+}
+
+fn write_in_full(number: Exact, places: Places, unit: Unit) -> Text {
+  shown = places.shown(number)
   figure = if places.in_full is none {
     shown.unsigned_text().without_trailing_zeros()
   } else {
@@ -38,8 +61,8 @@ pub fn write(number: Exact, places: Places, unit: Unit) -> Text {
   "{before_figure(number, shown, unit)}{figure}{suffix}"
 }
 
-fn write_shortened(number: Exact, places: Size, unit: Unit) -> Text {
-  shown = scales.shortened(number, places)
+fn write_shortened(number: Exact, places: Places, unit: Unit) -> Text {
+  shown = places.shown(number)
   needs_space = unit.suffix.chars.first() is some(first) and not first.is_space() and first != '/'
   space = if needs_space { " " } else { "" }
 

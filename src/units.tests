@@ -1,5 +1,5 @@
 fn written(value: F64, unit: Unit, places: Size? = none) -> Text {
-  write(Exact.of(value), Places { in_full: places, shortened: 1 }, unit)
+  write(Exact.of(value), Places { in_full: places }, unit)
 }
 
 expect written(-1234.5, Unit { prefix: "$" }, places: 2) == "-$1,234.50"
