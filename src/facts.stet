@@ -143,13 +143,7 @@ pub fn averaged_span(points: [Point], averaged: [Period]) -> Stretch? {
   }
 
   span = try recorded_span(averaged)
-  before = points[..value_at(averaged, span.start).start]
-  after = points[value_at(averaged, span.end).end()..]
-  if before.any(point => point.value is not none) or after.any(point => point.value is not none) {
-    return none
-  }
-
-  span
+  if periods.averages_omit_values(averaged, points) { none } else { span }
 }
 
 // From the first recorded value to the last, unless they're the same point or a gap parts them.

@@ -27,6 +27,30 @@ pub fn averaged(points: [Point]) -> List<Period> {
   })
 }
 
+// Whether a period with no average holds a recorded value.
+pub fn averages_omit_values(periods: [Period], points: [Point]) -> Bool {
+  claim if not result {
+    every position, point in points {
+      if point.value is not none { is_in_an_average(position, periods) }
+    }
+  }
+
+  claim if not result { follow_each_other(periods) }
+
+  var covered = 0  // The position after the latest average.
+  for index, period in periods {
+    invariant every earlier in periods[..index] {
+      if earlier.value is some(mean) { mean.start + mean.count <= covered }
+    }
+
+    mean = period.value else continue
+    if points[covered..mean.start].any(point => point.value is not none) { return true }
+    covered = mean.end()
+  }
+
+  points[covered..].any(point => point.value is not none)
+}
+
 fn starts_in(points: [Point]) -> List<Size> {
   claim result == period_starts(points)
   claim series.is_ascending(result)
@@ -74,6 +98,22 @@ spec fn is_period_of(period: Period, start: Int, end: Int, points: [Point]) -> B
       and mean.count == end - start
       and mean.is_true_of(points)
     none => any position in start..end { points[position].value is none }
+  }
+}
+
+pub spec fn is_in_an_average(position: Int, periods: [Period]) -> Bool {
+  any period in periods {
+    period.value is some(mean) and mean.start <= position < mean.start + mean.count
+  }
+}
+
+pub spec fn follow_each_other(periods: [Period]) -> Bool {
+  every later, period in periods {
+    every earlier in 0..later {
+      if periods[earlier].value is some(before) and period.value is some(mean) {
+        before.start + before.count <= mean.start
+      }
+    }
   }
 }
 

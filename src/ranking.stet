@@ -15,10 +15,12 @@ type Tier = headline | extremes | caveat | partial_summary | leading_stretch | d
 data Frame {
   width: Int,
   height: Exact,
-  recorded: Stretch?,
+  // What a change from the first value to the last would span. It's none if missing data rules that
+  // change out, or if there aren't two values.
+  overall_span: Stretch?,
   // The way from the first value to the last, if they're at least half of the height apart.
   drift: Direction?,
-  is_averaged: Bool,
+  charts_averages: Bool = false,
   // Whether a period with no average holds a recorded value.
   omits_values: Bool = false,
 }
@@ -45,7 +47,7 @@ pub fn rank(found: [Fact], points: [Point], averaged: [Period]) -> List<Fact> {
   var standings = found.map(fact => standing_of(fact, frame))
 
   // With no overall change to tell, the stretches alone might all point the wrong way.
-  if frame.recorded is none
+  if frame.overall_span is none
       and frame.drift is some(way)
       and best_going(way, found, standings) is some(best) {
     standings[best].tier = :leading_stretch
@@ -123,11 +125,11 @@ fn reading_order(fact: Fact) -> (Int, Int) {
 fn standing_of(fact: Fact, frame: Frame) -> Standing {
   claim if fact is :missing(_) { result.tier == :caveat }
   claim if fact is :stretch_of_averages(trend) and result.tier != :detail {
-    frame.recorded is some(span) and trend.stretch.steps() == span.steps()
+    frame.overall_span is some(span) and trend.stretch.steps() == span.steps()
   }
 
   claim if fact is :stretch(trend) and result.tier != :detail {
-    frame.recorded is some(span) and trend.stretch.steps() == span.steps()
+    frame.overall_span is some(span) and trend.stretch.steps() == span.steps()
   }
 
   match fact {
@@ -135,8 +137,8 @@ fn standing_of(fact: Fact, frame: Frame) -> Standing {
     :overall_of_averages(trend) | :stretch_of_averages(trend) => standing_of_trend(trend, frame)
     :extremes(_) => {
       // The trend over the whole series names its two ends already, unless it names averages.
-      is_told = not frame.is_averaged
-        and frame.recorded is some(span)
+      is_told = not frame.charts_averages
+        and frame.overall_span is some(span)
         and fact.positions() == [span.start, span.end]
       Standing { tier: if is_told { :repetition } else { :extremes } }
     }
@@ -152,7 +154,7 @@ fn standing_of_trend<V: Quantity>(trend: Trend<V>, frame: Frame) -> Standing {
   width = trend.stretch.steps()
   height = amount_of(trend.change.from, trend.change.to)
 
-  is_whole = frame.recorded is some(span) and width == span.steps()
+  is_whole = frame.overall_span is some(span) and width == span.steps()
   is_headline = is_whole and frame.drift is not none
 
   // Its share of the frame's height plus its share of the width, over their common denominator.
@@ -171,7 +173,7 @@ fn standing_of_trend<V: Quantity>(trend: Trend<V>, frame: Frame) -> Standing {
 }
 
 fn Frame.around(points: [Point], averaged: [Period]) -> Frame {
-  claim if result.recorded is some(span) {
+  claim if result.overall_span is some(span) {
     if averaged.is_empty() {
       facts.is_recorded_span(span, points)
     } else {
@@ -179,27 +181,17 @@ fn Frame.around(points: [Point], averaged: [Period]) -> Frame {
     }
   }
 
-  if averaged.is_empty() {
-    height = range_of(points)
-    Frame {
-      width: points.size - 1,
-      height,
-      recorded: facts.recorded_span(points),
-      drift: drift_of(points, height),
-      is_averaged: false,
-    }
-  } else {
-    height = range_of(averaged)
-    covered = averaged.sum(period => period.value?.count else 0)
-    Frame {
-      width: averaged.size - 1,
-      height,
-      recorded: facts.averaged_span(points, averaged),
-      drift: drift_of(averaged, height),
-      is_averaged: true,
-      omits_values: covered < points.count(point => point.value is not none),
-    }
+  if averaged.is_empty() { return Frame.of(points, facts.recorded_span(points)) }
+  Frame {
+    ..Frame.of(averaged, facts.averaged_span(points, averaged)),
+    charts_averages: true,
+    omits_values: periods.averages_omit_values(averaged, points),
   }
+}
+
+fn Frame.of<V: Quantity>(charted: [Point<V>], overall_span: Stretch?) -> Frame {
+  height = range_of(charted)
+  Frame { width: charted.size - 1, height, overall_span, drift: drift_of(charted, height) }
 }
 
 fn range_of<V: Quantity>(points: [Point<V>]) -> Exact {
