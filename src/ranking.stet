@@ -9,7 +9,20 @@ import ./series { Point }
 import ./stretches { Stretch }
 
 // From the most important to the least.
-type Tier = headline | extremes | caveat | partial_summary | leading_stretch | detail | repetition
+type Tier =
+  // What sums up the series: a change from its first value to its last that covers at least half of
+  // its range, a constant value, equal averages that omit no value, or that there's no data.
+  | summary
+  | extremes
+  | missing_data
+  // Equal averages, when a period with no average holds a recorded value.
+  | averages_that_omit_values
+  // The one that `find_leading_stretch` chooses.
+  | leading_stretch
+  // Any other stretch, or a smaller overall change.
+  | other_changes
+  // Extremes that are just the first and last values, which the change between those names already.
+  | repeated_extremes
 
 // The box that a chart of the series would fill, or a chart of its averages if they're in use.
 data Frame {
@@ -25,16 +38,12 @@ data Frame {
   omits_values: Bool = false,
 }
 
-// Within a tier, the heavier fact wins, and then the one that starts later.
-data Standing { tier: Tier, weight: Exact = Exact.whole(0), start: Size = 0 }
+// Within a tier, the fact with the greater share of the frame wins, and then the one that starts
+// later. Only a change has either.
+data Weight { share: Exact = Exact.whole(0), start: Size = 0 }
 
 // Sorts the facts of a series, best first.
 pub fn rank(found: [Fact], points: [Point], averaged: [Period]) -> List<Fact> {
-  claim result.size == found.size
-  claim every fact in result {
-    any given in found { identical(fact, given) }
-  }
-
   claim is_permutation(result, found)
   claim if facts.has_no_repeats(found) { facts.has_no_repeats(result) }
   claim every later in 0..result.size {
@@ -44,32 +53,29 @@ pub fn rank(found: [Fact], points: [Point], averaged: [Period]) -> List<Fact> {
   }
 
   frame = Frame.around(points, averaged)
-  var standings = found.map(fact => standing_of(fact, frame))
-
-  // With no overall change to tell, the stretches alone might all point the wrong way.
-  if frame.overall_span is none
-      and frame.drift is some(way)
-      and best_going(way, found, standings) is some(best) {
-    standings[best].tier = :leading_stretch
-  }
-
+  weights = found.map(fact => weight_of(fact, frame))
+  leader = find_leading_stretch(found, weights, frame)
+  tiers = List.filled_by(found.size, index => tier_of(found[index], frame, leads: leader == index))
   prove every index, fact in found {
-    if is_partial(fact, points, averaged) { standings[index].tier is :leading_stretch | :detail }
+    if is_partial(fact, points, averaged) { tiers[index] is :leading_stretch | :other_changes }
   }
 
-  order_of(standings).map(index => found[index])
+  order_of(tiers, weights).map(index => found[index])
 }
 
-// The index of the best stretch that goes that way.
-fn best_going(way: Direction, found: [Fact], standings: [Standing]) -> Size? {
+// With no overall change to tell, the stretches alone might all point the wrong way. This then
+// returns the index of the best one that goes the way of the series.
+fn find_leading_stretch(found: [Fact], weights: [Weight], frame: Frame) -> Size? {
   claim if result is some(best) {
-    best < found.size and direction_of_stretch(found[best]) == way
+    best < found.size and frame.drift is some(way) and direction_of_stretch(found[best]) == way
   }
 
+  if frame.overall_span is not none { return none }
+  way = try frame.drift
   var best: Size? = none
   for index, fact in found {
     if direction_of_stretch(fact) != way { continue }
-    if best is not some(other) or standings[index].outweighs(standings[other]) { best = index }
+    if best is not some(other) or weights[index].outweighs(weights[other]) { best = index }
   }
 
   best
@@ -83,28 +89,23 @@ fn direction_of_stretch(fact: Fact) -> Direction? {
   }
 }
 
-// Returns the indexes of the standings, best first.
-fn order_of(standings: [Standing]) -> List<Int> {
-  claim is_permutation(result, range_list(0, standings.size))
-  claim every index in result { 0 <= index < standings.size }
-  claim result.sorted((a, b) => Int(standings[a].tier) < Int(standings[b].tier))
+// Returns the indexes of the facts that have these tiers and weights, best first.
+fn order_of(tiers: [Tier], weights: [Weight]) -> List<Int> {
+  claim is_permutation(result, range_list(0, tiers.size))
+  claim every index in result { 0 <= index < tiers.size }
+  claim result.sorted((a, b) => Int(tiers[a]) < Int(tiers[b]))
 
-  var order = List.filled_by(standings.size, index => Int(index))
-  order.sort_with((a, b) => standings[a].outweighs(standings[b]))
+  var order = List.filled_by(tiers.size, index => Int(index))
+  order.sort_with((a, b) => weights[a].outweighs(weights[b]))
 
   // This sort is stable. It's separate so that the proof of the tiers' order needn't show that
   // every two weights, which may be of any size, can be compared.
-  order.sort_by_int(index => Int(standings[index].tier))
+  order.sort_by_int(index => Int(tiers[index]))
   order
 }
 
 // Takes the best of the ranked facts, and puts them in the order that they're read.
 pub fn fit(ranked: [Fact], room: Size) -> List<Fact> {
-  claim result.size == min(room, ranked.size)
-  claim every fact in result {
-    any given in ranked { identical(fact, given) }
-  }
-
   claim is_permutation(result, ranked[..min(room, ranked.size)])
   claim if facts.has_no_repeats(ranked) { facts.has_no_repeats(result) }
 
@@ -122,54 +123,57 @@ fn reading_order(fact: Fact) -> (Int, Int) {
   }
 }
 
-fn standing_of(fact: Fact, frame: Frame) -> Standing {
-  claim if fact is :missing(_) { result.tier == :caveat }
-  claim if fact is :stretch_of_averages(trend) and result.tier != :detail {
-    frame.overall_span is some(span) and trend.stretch.steps() == span.steps()
+fn tier_of(fact: Fact, frame: Frame, leads: Bool) -> Tier {
+  claim if fact is :missing(_) { result == :missing_data }
+  claim if fact is :stretch_of_averages(trend) {
+    is_tier_of_stretch(result, trend.stretch, frame, leads)
   }
 
-  claim if fact is :stretch(trend) and result.tier != :detail {
-    frame.overall_span is some(span) and trend.stretch.steps() == span.steps()
-  }
+  claim if fact is :stretch(trend) { is_tier_of_stretch(result, trend.stretch, frame, leads) }
 
   match fact {
-    :overall(trend) | :stretch(trend) => standing_of_trend(trend, frame)
-    :overall_of_averages(trend) | :stretch_of_averages(trend) => standing_of_trend(trend, frame)
+    :overall(trend) | :stretch(trend) => tier_of_change(trend.stretch, frame, leads)
+    :overall_of_averages(trend) | :stretch_of_averages(trend) =>
+      tier_of_change(trend.stretch, frame, leads)
     :extremes(_) => {
-      // The trend over the whole series names its two ends already, unless it names averages.
-      is_told = not frame.charts_averages
+      is_repeated = not frame.charts_averages
         and frame.overall_span is some(span)
         and fact.positions() == [span.start, span.end]
-      Standing { tier: if is_told { :repetition } else { :extremes } }
+      if is_repeated { :repeated_extremes } else { :extremes }
     }
-    :equal_averages(_) => Standing {
-      tier: if frame.omits_values { :partial_summary } else { :headline },
-    }
-    :constant(_) | :no_data(_) => Standing { tier: :headline }
-    :missing(_) => Standing { tier: :caveat }
+    :equal_averages(_) => if frame.omits_values { :averages_that_omit_values } else { :summary }
+    :constant(_) | :no_data(_) => :summary
+    :missing(_) => :missing_data
   }
 }
 
-fn standing_of_trend<V: Quantity>(trend: Trend<V>, frame: Frame) -> Standing {
+fn tier_of_change(stretch: Stretch, frame: Frame, leads: Bool) -> Tier {
+  is_whole = frame.overall_span is some(span) and stretch.steps() == span.steps()
+  if is_whole and frame.drift is not none { return :summary }
+  if leads { :leading_stretch } else { :other_changes }
+}
+
+fn weight_of(fact: Fact, frame: Frame) -> Weight {
+  match fact {
+    :overall(trend) | :stretch(trend) => weight_of_trend(trend, frame)
+    :overall_of_averages(trend) | :stretch_of_averages(trend) => weight_of_trend(trend, frame)
+    :extremes(_) | :equal_averages(_) | :constant(_) | :no_data(_) | :missing(_) => Weight {}
+  }
+}
+
+fn weight_of_trend<V: Quantity>(trend: Trend<V>, frame: Frame) -> Weight {
   width = trend.stretch.steps()
   height = amount_of(trend.change.from, trend.change.to)
 
-  is_whole = frame.overall_span is some(span) and width == span.steps()
-  is_headline = is_whole and frame.drift is not none
-
   // Its share of the frame's height plus its share of the width, over their common denominator.
   // If the frame has no height, that would be zero for every trend, so the width alone decides.
-  weight = if frame.height.is_zero() {
+  share = if frame.height.is_zero() {
     Exact.whole(width)
   } else {
     height.times_int(frame.width).plus(frame.height.times_int(width))
   }
 
-  Standing {
-    tier: if is_headline { :headline } else { :detail },
-    weight,
-    start: trend.stretch.start,
-  }
+  Weight { share, start: trend.stretch.start }
 }
 
 fn Frame.around(points: [Point], averaged: [Period]) -> Frame {
@@ -206,9 +210,9 @@ fn drift_of<V: Quantity>(points: [Point<V>], range: Exact) -> Direction? {
   direction_of(first, last)
 }
 
-fn Standing.outweighs(self, other: Standing) -> Bool {
-  by_weight = @weight.compare(other.weight)
-  by_weight > 0 or (by_weight == 0 and @start > other.start)
+fn Weight.outweighs(self, other: Weight) -> Bool {
+  by_share = @share.compare(other.share)
+  by_share > 0 or (by_share == 0 and @start > other.start)
 }
 
 // Whether it's a stretch that leaves out some of the recorded values.
@@ -222,4 +226,11 @@ pub spec fn is_partial(fact: Fact, points: [Point], averaged: [Period]) -> Bool 
       and series.has_no_gap(averaged, trend.stretch.start, trend.stretch.end)
       and not facts.spans_every_value(trend.stretch, averaged, points)
   }
+}
+
+// A stretch only ranks above the other changes if it leads, or spans the whole series.
+spec fn is_tier_of_stretch(tier: Tier, stretch: Stretch, frame: Frame, leads: Bool) -> Bool {
+  tier == :other_changes
+    or (tier == :leading_stretch and leads)
+    or (frame.overall_span is some(span) and stretch.steps() == span.steps())
 }
