@@ -1,4 +1,5 @@
 // Helpers for the other tests.
+import ../narrate { Options }
 import ./average { Average }
 import ./facts { Fact }
 import ./series { Point }
@@ -22,6 +23,14 @@ pub fn daily(periods: [List<F64?>]) -> List<Point> {
   }
 
   points
+}
+
+pub fn paragraph(points: [Point], options: Options = Options {}) -> Text {
+  narrate.describe(points, options).text()
+}
+
+pub fn headline(points: [Point], options: Options = Options {}) -> Text {
+  paragraph(points, Options { ..options, max_sentences: 1 })
 }
 
 // The values and averages that a fact's sentence shows, in order.
