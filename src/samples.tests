@@ -25,6 +25,19 @@ pub fn daily(periods: [List<F64?>]) -> List<Point> {
   points
 }
 
+// Every list of that size whose items are among the choices.
+pub fn every_series<T: Copy + Owned>(choices: [T], size: Size) -> List<List<T>> {
+  var all: List<List<T>> = [[]]
+  for _ in 0..size {
+    all = choices.flat_map(last => all.map(earlier => earlier + [last]))
+  }
+
+  all
+}
+
+expect every_series([1, 2], size: 2) == [[1, 1], [2, 1], [1, 2], [2, 2]]
+expect every_series([1, 2], size: 0) == [[]]
+
 pub fn paragraph(points: [Point], options: Options = Options {}) -> Text {
   narrate.describe(points, options).text()
 }

@@ -1,6 +1,6 @@
 // Describes a million points in some costly shapes, and writes some very long descriptions.
 // Quadratic work would take hours.
-import narrate { Options, Point, Unit }
+import narrate { Options, Point, Sentence, Unit }
 
 const size = 1_000_000
 const many_sentences = 100_000
@@ -27,38 +27,36 @@ fn check_points(name: Str, expected: Str, points: [Point]) {
   if not text.contains(expected) { panic("the description above lacks what was expected") }
 }
 
-// Tells each step of a zigzag whose values all differ. Its first trough is 1, and `trough_at` gives
-// the others.
-fn check_long(name: Str, places: Size, trough_at: fn(Int) -> F64) {
-  points = List.filled_by(many_sentences - 1, at => Point {
-    label: "#{at}",
-    value: if at == 0 { 1.0 } else if at % 2 == 0 { trough_at(at / 2) } else { F64(size + at) },
-  })
-
-  options = Options { max_sentences: many_sentences, unit: Unit { places: 0 } }
+// Tells each step of a zigzag, and returns the sentences.
+fn tell_every_step(name: Str, options: Options, value_at: fn(Int) -> F64) -> List<Sentence> {
+  points = List.filled_by(many_sentences - 1, at => Point { label: "#{at}", value: value_at(at) })
+  roomy = Options { ..options, max_sentences: many_sentences }
   started = Clock.monotonic()
-  sentences = narrate.describe(points, options).sentences
+  sentences = narrate.describe(points, roomy).sentences
   Console.print("{name} took {Clock.monotonic() - started}: {sentences.size} sentences")
   if sentences.size != many_sentences { panic("some sentences are missing") }
+  sentences
+}
+
+// The zigzag's values all differ. Its first trough is 1, and `trough_at` gives the others.
+fn check_places(name: Str, places: Size, trough_at: fn(Int) -> F64) {
+  sentences = tell_every_step(name, Options { unit: Unit { places: 0 } }, at => {
+    if at == 0 { 1.0 } else if at % 2 == 0 { trough_at(at / 2) } else { F64(size + at) }
+  })
+
   if not sentences[0].text.contains(" from 1.{"0".repeat(places)} in #0 ") {
     panic("the values have the wrong number of places")
   }
 }
 
-// Tells each step of a zigzag between millions and trillions, in which every value needs all of its
-// places to differ from the next.
+// The zigzag is between millions and trillions, and every value needs all of its places to differ
+// from the next.
 fn check_shortened() {
-  points = List.filled_by(many_sentences - 1, at => Point {
-    label: "#{at}",
-    value: F64(at + 1) + if at % 2 == 0 { 1e6 } else { 1e12 },
+  unit = Unit { places: 0, shortens: true }
+  sentences = tell_every_step("many shortened values", Options { unit, change_unit: unit }, at => {
+    F64(at + 1) + if at % 2 == 0 { 1e6 } else { 1e12 }
   })
 
-  unit = Unit { places: 0, shortens: true }
-  options = Options { max_sentences: many_sentences, unit, change_unit: unit }
-  started = Clock.monotonic()
-  sentences = narrate.describe(points, options).sentences
-  Console.print("many shortened values took {Clock.monotonic() - started}")
-  if sentences.size != many_sentences { panic("some sentences are missing") }
   expected = "by about 1 trillion, from 1.000001 million in #0 to 1.000000000002 trillion in #1."
   if not sentences[1].text.ends_with(expected) { panic("the values are wrongly shortened") }
 }
@@ -114,8 +112,8 @@ fn main() {
     at => F64(1 + at / (size / 4) % 2 * 2),
   )
 
-  check_long("many close values", places: 3, trough_at: index => 1.0 + F64(index) / 1000.0)
-  check_long("a pair for every number of places", places: 300, trough_at: index => {
+  check_places("many close values", places: 3, trough_at: index => 1.0 + F64(index) / 1000.0)
+  check_places("a pair for every number of places", places: 300, trough_at: index => {
     if index <= 300 { -(0.1.powi(index)) } else { -F64(index) }
   })
 

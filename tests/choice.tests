@@ -2,6 +2,7 @@
 // rule on setbacks in NOTES.md. It works in whole numbers, and shares no logic with the package.
 import narrate { Measure, Options, Point, Sentence, Thresholds }
 import random
+import ../src/samples { every_series }
 
 // In the order that they're read.
 type Kind = overall | constant | no_data | stretch | extremes | missing
@@ -208,8 +209,7 @@ fn compare_with(model: Model) {
 test "the model's facts are chosen for every short series" {
   choices: List<Int?> = [none, 0, 2, 3, 4]
   for size in 0..=5 {
-    for code in 0..choices.size.pow(size) {
-      values = List.filled_by(size, at => choices[code / choices.size.pow(at) % choices.size])
+    for values in every_series(choices, size) {
       compare_with(Model { values, slight_below: 2, measure: :amount })
     }
   }
@@ -230,8 +230,7 @@ test "the model's facts are chosen for a wandering series" (seed: u64, measure: 
 test "the model's facts are chosen for every short series, in every set of periods" {
   choices: List<Int?> = [none, 0, 2, 4]
   size = each(1..=4)
-  for code in 0..choices.size.pow(size) {
-    values = List.filled_by(size, at => choices[code / choices.size.pow(at) % choices.size])
+  for values in every_series(choices, size) {
     for breaks in 0..1 << (size - 1) {
       var periods: List<List<Int>> = [[0]]
       for at in 1..size {

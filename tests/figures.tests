@@ -3,7 +3,7 @@
 // most four, so the model works in twelfths of the last place that an average could need.
 import narrate { Average, Options, Point, Sentence, Unit }
 import random
-import ../src/samples
+import ../src/samples { every_series }
 
 const all_places = 7
 
@@ -228,8 +228,7 @@ test "every small multiple of an average is borne out" {
 // 1.49 and 1.51 differ with no places, but not with one. So do 1.449 and 1.451 with one, and two.
 test "a place that parts one pair may join another" {
   choices: List<Int?> = [14_900, 15_100, 14_490, 14_510, 30_000, 31_000]
-  for code in 0..choices.size.pow(4) {
-    values = List.filled_by(4, at => choices[code / choices.size.pow(at) % choices.size])
+  for values in every_series(choices, size: 4) {
     audit(values, Options { max_sentences: 9, unit: Unit { suffix: "kg", places: 0 } })
   }
 }

@@ -3,6 +3,7 @@
 // the package.
 import narrate { Options, Point, Sentence, Thresholds, Unit, Wording }
 import random
+import ../src/samples { every_series }
 
 // A point's label is its position, as in "#3".
 data Reader {
@@ -322,8 +323,7 @@ test "every sentence is true of every short series of awkward values" {
   choices: List<Int?> = [none, -2, 0, 1, 3, 20, 39, 40]
   var rng = random.new(1)
   for size in 0..=4 {
-    for code in 0..choices.size.pow(size) {
-      tenths = List.filled_by(size, at => choices[code / choices.size.pow(at) % choices.size])
+    for tenths in every_series(choices, size) {
       audit(tenths)
       audit(tenths, drawn_options(edit rng))
     }

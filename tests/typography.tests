@@ -1,5 +1,6 @@
 // Checks the joins between the user's words and the package's, in every kind of sentence.
 import narrate { Measure, Options, Point, Thresholds, Unit, Wording }
+import ../src/samples { every_series }
 
 // Describes every series of up to three points from a few values. Each gets a headline, so that any
 // kind of sentence may come first, and then room for everything. With a `period`, each
@@ -8,8 +9,7 @@ fn every_sentence(options: Options, label: Str, period: Text? = none) -> List<Te
   choices: List<F64?> = [none, 0.0, 1.0, 1.01, 2.0]
   var texts = List<Text>()
   for size in 0..=3 {
-    for code in 0..choices.size.pow(size) {
-      values = List.filled_by(size, at => choices[code / choices.size.pow(at) % choices.size])
+    for values in every_series(choices, size) {
       points = List.filled_by(size, at => Point {
         label,
         value: values[at],
