@@ -113,9 +113,9 @@ test "changes between averages read as those between values do, but say that the
     change_unit: if has_change_unit { Unit { suffix: " visits" } } else { none },
   }
 
-  has_strays = periods.any(values => values.has(none) and values.any(value => value is not none))
+  omits_values = periods.any(values => values.has(none) and values.any(value => value is not none))
   expected = all_sentences(twelve_times_the_averages(periods), options)
-    .filter(each => each.fact is :stretch(_) or (each.fact is :overall(_) and not has_strays))
+    .filter(each => each.fact is :stretch(_) or (each.fact is :overall(_) and not omits_values))
   told = all_sentences(points_of(periods, 12), options)
     .filter(each => each.fact is :overall_of_averages(_) | :stretch_of_averages(_))
   expect told.map(each => each.text) == expected.map(each => reworded(each.text))

@@ -9,8 +9,19 @@ type Kind = overall | constant | no_data | stretch | extremes | missing
 
 data Told { kind: Kind, positions: List<Int> }
 
-// Tier 1 is the best. Within a tier, the greater score wins, and then the later start.
-data Candidate { told: Told, tier: Int, score: Int = 0, start: Int = 0, sign: Int = 0 }
+// The ranks under "How it chooses", best first.
+type Rank =
+  | summary
+  | extremes
+  | missing_data
+  | averages_that_omit_values
+  | stretch_that_goes_the_way
+  | other_changes
+  | repeated_extremes
+
+// Within a rank, the greater score wins, and then the later start. A rise's sign is 1, and a fall's
+// is -1.
+data Candidate { told: Told, rank: Rank, score: Int = 0, start: Int = 0, sign: Int = 0 }
 
 data Model {
   values: List<Int?>,
@@ -29,7 +40,7 @@ fn Model.candidates(self) -> List<Candidate> {
   all = span(0, @values.size - 1)
   recorded = all.filter(at => @is_recorded(at))
   missing = all.filter(at => not @is_recorded(at))
-  if recorded.is_empty() { return [candidate(:no_data, all, tier: 1)] }
+  if recorded.is_empty() { return [candidate(:no_data, all, rank: :summary)] }
 
   levels = recorded.map(at => @value(at)).sorted()
   (low, high) = (levels[0], levels[levels.size - 1])
@@ -39,13 +50,17 @@ fn Model.candidates(self) -> List<Candidate> {
 
   var found = parts.map(((start, end)) => @trend(:stretch, start, end, high - low))
   if is_whole and parts.size > 1 { found.push(@trend(:overall, first, last, high - low)) }
-  if not missing.is_empty() { found.push(candidate(:missing, missing, tier: 3)) }
+  if not missing.is_empty() {
+    found.push(candidate(:missing, missing, rank: :missing_data))
+  }
+
   if low < high {
     holders = recorded.filter(at => @value(at) == low or @value(at) == high)
     is_repetition = is_whole and holders == [first, last]
-    found.push(candidate(:extremes, holders, tier: if is_repetition { 7 } else { 2 }))
+    rank: Rank = if is_repetition { :repeated_extremes } else { :extremes }
+    found.push(candidate(:extremes, holders, rank))
   } else if not is_whole or parts.is_empty() {
-    found.push(candidate(:constant, recorded, tier: 1))
+    found.push(candidate(:constant, recorded, rank: :summary))
   }
 
   if not is_whole { @favor_the_way_of_the_ends(edit found) }
@@ -63,10 +78,12 @@ fn Model.favor_the_way_of_the_ends(self, edit found: List<Candidate>) {
       .last()
     else return
   for edit each in found {
-    if each == best { each.tier = 5 }
+    if each == best { each.rank = :stretch_that_goes_the_way }
   }
 }
 
+// The changes are those of a second model, whose values are the averages. The extremes and the
+// missing data are still those of the points.
 fn Model.candidates_with_periods(self) -> List<Candidate> {
   of_points = @candidates()
   if @periods.is_empty() or not of_points.any(each => each.told.kind == :extremes) {
@@ -85,24 +102,24 @@ fn Model.candidates_with_periods(self) -> List<Candidate> {
     measure: @measure,
   }
 
-  has_strays = @periods.any(period => 0 < period.count(at => @is_recorded(at)) < period.size)
+  omits_values = @periods.any(period => 0 < period.count(at => @is_recorded(at)) < period.size)
   var found = List<Candidate>()
   for each in twelfths.candidates() {
     kind = each.told.kind
-    if kind is :extremes | :missing | :no_data or (kind == :overall and has_strays) { continue }
+    if kind is :extremes | :missing | :no_data or (kind == :overall and omits_values) { continue }
     told = Told { kind, positions: each.told.positions.flat_map(index => @periods[index]) }
-    tier = match kind {
-      :constant if has_strays => 4
-      :stretch if has_strays => 6
-      else => each.tier
+    rank: Rank = match kind {
+      :constant if omits_values => :averages_that_omit_values
+      :stretch if omits_values => :other_changes
+      else => each.rank
     }
 
-    found.push(Candidate { ..each, told, tier })
+    found.push(Candidate { ..each, told, rank })
   }
 
-  if has_strays { twelfths.favor_the_way_of_the_ends(edit found) }
+  if omits_values { twelfths.favor_the_way_of_the_ends(edit found) }
   for each in of_points {
-    if each.told.kind == :extremes { found.push(Candidate { ..each, tier: 2 }) }
+    if each.told.kind == :extremes { found.push(Candidate { ..each, rank: :extremes }) }
     if each.told.kind == :missing { found.push(each) }
   }
 
@@ -114,7 +131,7 @@ fn Model.trend(self, kind: Kind, start: Int, end: Int, range: Int) -> Candidate 
   is_whole = end - start + 1 == @values.count(value => value is not none)
   Candidate {
     told: Told { kind, positions: span(start, end) },
-    tier: if is_whole and height * 2 >= range { 1 } else { 6 },
+    rank: if is_whole and height * 2 >= range { :summary } else { :other_changes },
     // This is height / range + steps / all steps, with the fractions cleared.
     score: height * (@values.size - 1) + (end - start) * max(range, 1),
     start,
@@ -161,8 +178,8 @@ fn Model.is_slight(self, from: Int, to: Int) -> Bool {
   }
 }
 
-fn candidate(kind: Kind, positions: [Int], tier: Int) -> Candidate {
-  Candidate { told: Told { kind, positions }, tier }
+fn candidate(kind: Kind, positions: [Int], rank: Rank) -> Candidate {
+  Candidate { told: Told { kind, positions }, rank }
 }
 
 fn span(first: Int, last: Int) -> List<Int> {
@@ -198,7 +215,8 @@ fn compare_with(model: Model) {
     measure: model.measure,
   }
 
-  ranked = model.candidates_with_periods().sorted_by(each => (each.tier, -each.score, -each.start))
+  candidates = model.candidates_with_periods()
+  ranked = candidates.sorted_by(each => (Int(each.rank), -each.score, -each.start))
   for room in 0..=ranked.size + 1 {
     best = ranked.first_items(room).sorted_by(each => (Int(each.told.kind), each.start))
     described = narrate.describe(points, Options { max_sentences: room, thresholds })
@@ -231,6 +249,7 @@ test "the model's facts are chosen for every short series, in every set of perio
   choices: List<Int?> = [none, 0, 2, 4]
   size = each(1..=4)
   for values in every_series(choices, size) {
+    // Each bit says whether a point starts a new period.
     for breaks in 0..1 << (size - 1) {
       var periods: List<List<Int>> = [[0]]
       for at in 1..size {
