@@ -1,6 +1,5 @@
 // Helpers for the other tests.
 import ../narrate { Options }
-import ./average { Average }
 import ./facts { Fact }
 import ./series { Point }
 
@@ -44,28 +43,6 @@ pub fn paragraph(points: [Point], options: Options = Options {}) -> Text {
 
 pub fn headline(points: [Point], options: Options = Options {}) -> Text {
   paragraph(points, Options { ..options, max_sentences: 1 })
-}
-
-// The values and averages that a fact's sentence shows, in order.
-pub fn numbers_in(
-  fact: Fact,
-  of_value: fn(F64) -> Int,
-  of_average: fn(Average) -> Int,
-) -> List<Int> {
-  var values: List<Int> = match fact {
-    :overall(trend) | :stretch(trend) => [of_value(trend.change.from), of_value(trend.change.to)]
-    :overall_of_averages(trend) | :stretch_of_averages(trend) => [
-      of_average(trend.change.from),
-      of_average(trend.change.to),
-    ]
-    :extremes(both) => [of_value(both.highest.value), of_value(both.lowest.value)]
-    :constant(level) => [of_value(level.value)]
-    :equal_averages(averages) => averages.map(of_average)
-    :missing(_) | :no_data(_) => []
-  }
-
-  values.dedup()
-  values
 }
 
 // Writes each fact's kind and positions.

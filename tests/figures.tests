@@ -1,16 +1,15 @@
 // Reads the figures out of whole descriptions, and checks their rounding against a plain model. It
-// shares no logic with the package. Values are given in whole ten-thousandths, and a period has at
-// most four, so the model works in twelfths of the last place that an average could need.
-import narrate { Average, Options, Point, Sentence, Unit }
+// shares no logic with the package. The tests give values in whole ten-thousandths, with at most
+// four in a period, and the model works in the numbers of model_numbers.tests.
+import narrate { Options, Point, Sentence, Unit }
 import random
 import ../src/samples { every_series }
-
-const all_places = 7
-
-type Weight = Decimal(7)
+import ./model_numbers {
+  divides_to, is_coarse, of_text, places_in, rounded, times_in, values_behind,
+}
 
 // A value, and how one sentence wrote it.
-data Figure { value: Int, written: Int, places: Int, is_about: Bool, significant_digits: Int }
+data Figure { value: i128, written: i128, places: Int, is_about: Bool, significant_digits: Int }
 
 // What a sentence says with a word such as "doubled".
 data Ratio { larger: Figure, smaller: Figure, times: Int }
@@ -64,12 +63,6 @@ fn are_enough(places: Int, figures: [Figure], ratios: [Ratio]) -> Bool {
   })
 }
 
-// Whether it's rounded to fewer than two significant digits.
-fn is_coarse(value: Int, places: Int) -> Bool {
-  shown = rounded(value, places)
-  shown != value and shown.abs() < 10 * 12 * 10.pow(all_places - places)
-}
-
 // Each amount is rounded by itself.
 fn audit_amounts(points: [Point], options: Options, given: u8?, by_default: Int) {
   change_unit = Unit { suffix: "lb", places: given }
@@ -90,31 +83,17 @@ fn audit_amounts(points: [Point], options: Options, given: u8?, by_default: Int)
   }
 }
 
-// A quotient rounds to 2.0 if it's at least 1.95, and under 2.05.
-fn divides_to(times: Int, larger: Int, smaller: Int) -> Bool {
-  (times * 100 - 5) * smaller <= larger * 100 < (times * 100 + 5) * smaller
-}
-
-fn rounded(value: Int, places: Int) -> Int {
-  step = 12 * 10.pow(all_places - places)
-  (value + step / 2 * value.sign()) / step * step
-}
-
 fn ratio_in(sentence: Sentence) -> Ratio? {
   [from, to] = figures_in(sentence) else return none
-  if sentence.text.contains("halved") { return Ratio { larger: from, smaller: to, times: 2 } }
-  for (word, times) in [("doubled", 2), ("tripled", 3), ("quadrupled", 4)] {
-    if sentence.text.contains(word) { return Ratio { larger: to, smaller: from, times } }
-  }
-
-  none
+  (larger, smaller) = if sentence.text.contains("halved") { (from, to) } else { (to, from) }
+  Ratio { larger, smaller, times: try times_in(sentence.text) }
 }
 
 fn figures_in(sentence: Sentence) -> List<Figure> {
   figures_of(values_behind(sentence), sentence.text, "kg")
 }
 
-fn figures_of(values: [Int], text: Str, suffix: Str) -> List<Figure> {
+fn figures_of(values: [i128], text: Str, suffix: Str) -> List<Figure> {
   words = text.words().list()
   var figures = List<Figure>()
   for at, word in words {
@@ -122,8 +101,8 @@ fn figures_of(values: [Int], text: Str, suffix: Str) -> List<Figure> {
     digits = word.cut_text(suffix).0.replace(",", "")
     figures.push(Figure {
       value: values[figures.size],
-      written: twelfths_in(digits),
-      places: (digits.cut('.').1 else "").size,
+      written: of_text(digits),
+      places: places_in(digits),
       is_about: words[at - 1] == "about",
       significant_digits: significant_digits_in(digits),
     })
@@ -136,18 +115,6 @@ fn figures_of(values: [Int], text: Str, suffix: Str) -> List<Figure> {
 fn significant_digits_in(digits: Str) -> Int {
   bare = digits.replace(".", "")
   bare.size - bare.skip(0, ascii_set("-0"))
-}
-
-fn twelfths_in(digits: Str) -> Int {
-  (Weight.read(digits) else panic("a weight is a number")).units * 12
-}
-
-fn of_value(value: F64) -> Int { twelfths_in(value.to_fixed(4)) }
-
-fn of_average(mean: Average) -> Int { twelfths_in(mean.total()) / mean.count }
-
-fn values_behind(sentence: Sentence) -> List<Int> {
-  samples.numbers_in(sentence.fact, of_value, of_average)
 }
 
 // Each value is near zero or an earlier value, at any scale, so a close pair may be far apart in

@@ -1,22 +1,19 @@
 // Checks every figure of a shortened description against a plain model, written from "Large
 // numbers" in README.md. It shares no logic with the package. Values are drawn in whole tenths, and
-// a period has at most four. Close trillions may then need 15 places, which are billionths in a
-// figure of millions, so the model works in twelfths of those.
-import narrate { Average, Options, Point, Sentence, Unit }
+// a period has at most four. The model works in the numbers of model_numbers.tests.
+import narrate { Options, Point, Sentence, Unit }
 import random
-import ../src/samples
+import ./model_numbers {
+  divides_to, is_coarse, last_place, of_value, one, rounded, times_in, values_behind,
+}
 
-const one: i128 = 12_000_000_000
 const million = 1_000_000 * one
-
-type Thousandths = Decimal(3)
 
 data Model { full_places: Int, short_places: Int, drops_zeros: Bool }
 
 fn Model.rounded(self, value: i128) -> i128 {
   (scale, word) = scale_for(value)
-  step = scale / 10.pow(if word == "" { @full_places } else { @short_places })
-  (value + step / 2 * value.sign()) / step * step
+  rounded(value, if word == "" { @full_places } else { @short_places }, scale)
 }
 
 fn scale_for(value: i128) -> (i128, Text) {
@@ -33,7 +30,7 @@ fn Model.written(self, value: i128) -> Text {
   places = if is_short { @short_places } else { @full_places }
   var figure = Int(shown.abs() / scale).with_commas()
   if places > 0 {
-    figure += ".{Int(shown.abs() % scale / (scale / 10.pow(places))).zero_pad(places)}"
+    figure += ".{Int(shown.abs() % scale / last_place(places, scale)).zero_pad(places)}"
   }
 
   if is_short or @drops_zeros { figure = figure.without_trailing_zeros() }
@@ -46,45 +43,22 @@ fn Model.blurs(self, these: [i128], those: [i128]) -> Bool {
 }
 
 fn Model.belies(self, sentence: Sentence) -> Bool {
-  [low, high] =
-    values_behind(sentence).sorted().map(value => i128(@rounded(value))) else return false
-  [("halved", 2), ("doubled", 2), ("tripled", 3), ("quadrupled", 4)].any(((word, times)) => {
-    sentence.text.contains(word)
-      and not ((times * 100 - 5) * low <= high * 100 < (times * 100 + 5) * low)
-  })
-}
-
-// Whether it's written in full, and rounded to fewer than two significant digits.
-fn Model.is_coarse(self, value: i128) -> Bool {
-  shown = @rounded(value)
-  shown != value and shown.abs() < 10 * one / 10.pow(@full_places)
+  [low, high] = values_behind(sentence).sorted() else return false
+  times_in(sentence.text) is some(times) and not divides_to(times, @rounded(high), @rounded(low))
 }
 
 // Adds places until nothing misleads, first to the numbers in full and then to the others.
 fn Model.settle(edit self, sentences: [Sentence], keeps_two_digits: Bool) {
   averages = sentences.filter(each => each.fact is not :extremes(_)).flat_map(values_behind)
-  while keeps_two_digits and averages.any(mean => @is_coarse(mean)) { @full_places += 1 }
+  while keeps_two_digits and averages.any(mean => is_coarse(mean, @full_places)) {
+    @full_places += 1
+  }
 
   values = sentences.flat_map(values_behind) + [0]
   small = values.filter(value => value.abs() < million)
   all_small = sentences.filter(each => values_behind(each).all(value => small.has(value)))
   while @blurs(small, values) or all_small.any(each => @belies(each)) { @full_places += 1 }
   while @blurs(values, values) or sentences.any(each => @belies(each)) { @short_places += 1 }
-}
-
-fn widened(value: Int) -> i128 { i128(value) * 1_000_000 }
-
-// In twelfths of a thousandth, which fit in an Int.
-fn of_text(digits: Str) -> Int {
-  (Thousandths.read(digits) else panic("it's a number")).units * 12
-}
-
-fn of_value(value: F64) -> Int { of_text(value.to_fixed(1)) }
-
-fn of_average(mean: Average) -> Int { of_text(mean.total()) / mean.count }
-
-fn values_behind(sentence: Sentence) -> List<i128> {
-  samples.numbers_in(sentence.fact, of_value, of_average).map(widened)
 }
 
 fn figures_in(text: Str) -> List<Text> {
@@ -144,7 +118,7 @@ test "shortened figures are correctly rounded, to one place unless that would mi
     sentences =
       narrate.describe(points, Options { max_sentences: 1 + rng.below(8), unit }).sentences
 
-    recorded = points.filter_map(point => point.value.map(of_value)).map(widened)
+    recorded = points.filter_map(point => point.value.map(of_value))
     most = if recorded.all(value => value.abs() >= million or value % one == 0) { 0 } else { 1 }
     has_averages = has_periods and Set.of(recorded).size > 1
     var model = Model {
