@@ -9,7 +9,7 @@ pub module
 import ./src/average
 import ./src/change
 import ./src/facts
-import ./src/periods
+import ./src/periods { are_averages_in_use, are_the_periods, periods_in }
 import ./src/ranking
 import ./src/sentences { Writer }
 import ./src/series
@@ -84,45 +84,41 @@ pub fn describe(points: [Point], options: Options = Options {}) -> Description f
   claim if succeeds and options.max_sentences > 0 { not result.sentences.is_empty() }
   claim if succeeds { facts.has_no_repeats(result.told_facts()) }
 
-  // The averages that the next claims speak of are the right ones. Each names them by `returns`,
+  // The periods that the next claims speak of are the right ones. Each names them by `returns`,
   // since with a plain call, a program that adds the package can't be released.
-  claim if succeeds and periods.averaged(points) returns means {
-    if periods.are_averages_in_use(points) {
-      periods.are_the_periods(means, points)
-    } else {
-      means.is_empty()
-    }
+  claim if succeeds and periods_in(points) returns periods {
+    if are_averages_in_use(points) { are_the_periods(periods, points) } else { periods.is_empty() }
   }
 
   claim if succeeds
-      and periods.averaged(points) returns means
+      and periods_in(points) returns periods
       and result.sentences.size < options.max_sentences {
-    facts.leave_nothing_out(result.told_facts(), points, means)
+    facts.leave_nothing_out(result.told_facts(), points, periods)
   }
 
   // However short it is, a paragraph doesn't dwell on part of the series and keep quiet about a
   // gap.
   claim if succeeds
-      and periods.averaged(points) returns means
-      and result.told_facts().any(fact => ranking.is_partial(fact, points, means)) {
+      and periods_in(points) returns periods
+      and result.told_facts().any(fact => ranking.is_partial(fact, points, periods)) {
     facts.tell_any_gaps(result.told_facts(), points)
   }
 
-  claim if succeeds and periods.averaged(points) returns means {
+  claim if succeeds and periods_in(points) returns periods {
     every sentence in result.sentences {
-      sentence.fact.is_true_of(points, means)
+      sentence.fact.is_true_of(points, periods)
         and sentence.fact.is_judged_by(options.thresholds)
         and sentence.fact.is_supported_by(sentence.positions, points)
     }
   }
 
   check_input(points, options)
-  averaged = periods.averaged(points)
-  ranked = ranking.rank(facts.find(points, averaged, options.thresholds), points, averaged)
+  periods = periods_in(points)
+  ranked = ranking.rank(facts.find(points, periods, options.thresholds), points, periods)
   chosen = ranking.fit(ranked, options.max_sentences)
 
-  prove facts.leave_nothing_out(ranked, points, averaged)
-  writer = Writer(chosen, points, averaged, options.wording, options.unit, options.change_unit)
+  prove facts.leave_nothing_out(ranked, points, periods)
+  writer = Writer(chosen, points, periods, options.wording, options.unit, options.change_unit)
   var told = List<Sentence>()
   for index, fact in chosen {
     // Each sentence keeps its chosen fact, so what's known of those facts holds of the result.

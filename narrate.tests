@@ -213,7 +213,7 @@ test "an opening subject is only for the start of a sentence" {
     == "Overall, non-EU sales rose sharply, by 250%, from 1 in Jan to 3.5 in Mar."
 }
 
-test "an abbreviation's period also ends its sentence" {
+test "an abbreviation's full stop also ends its sentence" {
   points = [Point { label: "Jan.", value: 1.0 }, Point { label: "Feb.", value: 2.0 }]
   expect paragraph(points, Options { unit: Unit { suffix: " oz." } })
     == "The value doubled from 1 oz. in Jan. to 2 oz. in Feb. "

@@ -2,7 +2,9 @@
 
 import ./average { Average }
 import ./change { Change, Thresholds }
-import ./periods { Period }
+import ./periods {
+  Period, a_run_of_averages_has_no_gap, are_laid_over, averages_are_in_order, averages_omit_values,
+}
 import ./quantity { Quantity }
 import ./series { Extremes, Level, Point, value_at }
 import ./stretches { Stretch }
@@ -31,8 +33,8 @@ pub data Trend<V: Quantity = F64> { stretch: Stretch, change: Change<V> }
 // The positions that support a fact, in order.
 pub fn Fact.positions(self) -> List<Size> {
   claim every points: List<Point> {
-    every averaged: List<Period> {
-      if @is_true_of(points, averaged) { @is_supported_by(result, points) }
+    every periods: List<Period> {
+      if @is_true_of(points, periods) { @is_supported_by(result, points) }
     }
   }
 
@@ -47,22 +49,22 @@ pub fn Fact.positions(self) -> List<Size> {
   }
 }
 
-// `averaged` is empty unless averages are in use.
-pub fn find(points: [Point], averaged: [Period], thresholds: Thresholds) -> List<Fact> {
-  proved require series.all_finite(points), periods.are_laid_over(averaged, points)
-  proved require averaged.is_empty() or series.has_different_values(points)
+// `periods` is empty unless averages are in use.
+pub fn find(points: [Point], periods: [Period], thresholds: Thresholds) -> List<Fact> {
+  proved require series.all_finite(points), are_laid_over(periods, points)
+  proved require periods.is_empty() or series.has_different_values(points)
 
-  claim every fact in result { fact.is_true_of(points, averaged) }
+  claim every fact in result { fact.is_true_of(points, periods) }
   claim every fact in result { fact.is_judged_by(thresholds) }
   claim not result.is_empty() and has_no_repeats(result)
-  claim leave_nothing_out(result, points, averaged)
+  claim leave_nothing_out(result, points, periods)
 
   missing = series.missing_positions(points)
   extremes = series.extremes(points) else return [:no_data(missing)]
-  var found = if averaged.is_empty() {
+  var found = if periods.is_empty() {
     changes_of_values(points, thresholds)
   } else {
-    changes_of_averages(points, averaged, thresholds)
+    changes_of_averages(points, periods, thresholds)
   }
 
   if extremes.highest.value > extremes.lowest.value {
@@ -96,54 +98,54 @@ fn changes_of_values(points: [Point], thresholds: Thresholds) -> List<Fact> {
   found
 }
 
-fn changes_of_averages(points: [Point], averaged: [Period], thresholds: Thresholds) -> List<Fact> {
-  proved require periods.are_laid_over(averaged, points)
+fn changes_of_averages(points: [Point], periods: [Period], thresholds: Thresholds) -> List<Fact> {
+  proved require are_laid_over(periods, points)
 
   claim every fact in result {
-    fact.is_true_of(points, averaged) and fact.is_judged_by(thresholds)
+    fact.is_true_of(points, periods) and fact.is_judged_by(thresholds)
   }
 
   claim every fact in result { fact.is_about_averages() }
-  claim has_no_repeats(result) and tell_every_step_of_averages(result, averaged)
+  claim has_no_repeats(result) and tell_every_step_of_averages(result, periods)
 
-  parts = stretches.divide(averaged, thresholds)
+  parts = stretches.divide(periods, thresholds)
   var found = parts.map(
-    part => Fact.stretch_of_averages(trend_of_averages(points, averaged, part, thresholds))
+    part => Fact.stretch_of_averages(trend_of_averages(points, periods, part, thresholds))
   )
-  prove tell_every_step_of_averages(found, averaged)
-  if averaged_span(points, averaged) is some(span) and parts.size > 1 {
-    prove parts[0].is_part_of(averaged) and parts[1].is_part_of(averaged)
-    proof stretches.a_span_of_two_parts_is_broken(span, parts[0], averaged)
-    found.push(:overall_of_averages(trend_of_averages(points, averaged, span, thresholds)))
+  prove tell_every_step_of_averages(found, periods)
+  if span_of_averages(points, periods) is some(span) and parts.size > 1 {
+    prove parts[0].is_part_of(periods) and parts[1].is_part_of(periods)
+    proof stretches.a_span_of_two_parts_is_broken(span, parts[0], periods)
+    found.push(:overall_of_averages(trend_of_averages(points, periods, span, thresholds)))
   }
 
-  if equal_averages(points, averaged) is some(averages) { found.push(:equal_averages(averages)) }
+  if equal_averages(points, periods) is some(averages) { found.push(:equal_averages(averages)) }
   found
 }
 
 // All the averages, if they're equal and no one stretch covers them.
-fn equal_averages(points: [Point], averaged: [Period]) -> List<Average>? {
-  proved require periods.are_laid_over(averaged, points)
+fn equal_averages(points: [Point], periods: [Period]) -> List<Average>? {
+  proved require are_laid_over(periods, points)
 
-  claim if result is some(averages) { are_all_and_equal(averages, averaged, points) }
+  claim if result is some(averages) { are_all_and_equal(averages, periods, points) }
 
-  if series.varies(averaged) or recorded_span(averaged) is not none { return none }
-  averages = averaged.filter_map(period => period.value)
-  proof periods.averages_are_in_order(averaged, points)
+  if series.varies(periods) or recorded_span(periods) is not none { return none }
+  averages = periods.filter_map(period => period.value)
+  proof averages_are_in_order(periods, points)
   if averages.is_empty() { none } else { averages }
 }
 
 // From the first average to the last, unless that would pass over a recorded value in a period that
 // has no average.
-pub fn averaged_span(points: [Point], averaged: [Period]) -> Stretch? {
+pub fn span_of_averages(points: [Point], periods: [Period]) -> Stretch? {
   claim if result is some(span) {
-    is_recorded_span(span, averaged)
+    is_recorded_span(span, periods)
       and not span.is_unbroken
-      and spans_every_value(span, averaged, points)
+      and spans_every_value(span, periods, points)
   }
 
-  span = try recorded_span(averaged)
-  if periods.averages_omit_values(averaged, points) { none } else { span }
+  span = try recorded_span(periods)
+  if averages_omit_values(periods, points) { none } else { span }
 }
 
 // From the first recorded value to the last, unless they're the same point or a gap parts them.
@@ -173,30 +175,30 @@ fn trend_over<V: Quantity>(
 
 fn trend_of_averages(
   points: [Point],
-  averaged: [Period],
+  periods: [Period],
   stretch: Stretch,
   thresholds: Thresholds,
 ) -> Frozen<Trend<Average>> {
-  proved require periods.are_laid_over(averaged, points)
-  proved require series.has_no_gap(averaged, stretch.start, stretch.end)
+  proved require are_laid_over(periods, points)
+  proved require series.has_no_gap(periods, stretch.start, stretch.end)
 
-  claim result.stretch == stretch and result.is_measured_on(averaged)
+  claim result.stretch == stretch and result.is_measured_on(periods)
   claim result.is_judged_by(thresholds) and crosses_no_gap(result, points)
 
-  proof periods.a_run_of_averages_has_no_gap(averaged, stretch.start, stretch.end, points)
-  Frozen.of(trend_over(averaged, stretch, thresholds))
+  proof a_run_of_averages_has_no_gap(periods, stretch.start, stretch.end, points)
+  Frozen.of(trend_over(periods, stretch, thresholds))
 }
 
 pub spec fn Fact.is_about_averages(self) -> Bool {
   self is :overall_of_averages(_) | :stretch_of_averages(_) | :equal_averages(_)
 }
 
-pub spec fn Fact.is_true_of(self, points: [Point], averaged: [Period]) -> Bool {
+pub spec fn Fact.is_true_of(self, points: [Point], periods: [Period]) -> Bool {
   opaque
 
   match self {
-    :overall(trend) => averaged.is_empty() and trend.is_overall_of(points)
-    :stretch(trend) => averaged.is_empty() and trend.is_part_of(points)
+    :overall(trend) => periods.is_empty() and trend.is_overall_of(points)
+    :stretch(trend) => periods.is_empty() and trend.is_part_of(points)
     :extremes(extremes) =>
       extremes.is_true_of(points) and extremes.highest.value > extremes.lowest.value
     :constant(level) => level.is_true_of(points)
@@ -204,18 +206,18 @@ pub spec fn Fact.is_true_of(self, points: [Point], averaged: [Period]) -> Bool {
     :missing(positions) => not positions.is_empty() and series.are_the_gaps(positions, points)
     :no_data(positions) => series.are_the_gaps(positions, points)
       and every point in points { point.value is none }
-    :overall_of_averages(trend) => trend.is_overall_of(averaged)
+    :overall_of_averages(trend) => trend.is_overall_of(periods)
       and crosses_no_gap(trend, points)
-      and spans_every_value(trend.stretch, averaged, points)
-    :stretch_of_averages(trend) => trend.is_part_of(averaged) and crosses_no_gap(trend, points)
-    :equal_averages(averages) => are_all_and_equal(averages, averaged, points)
+      and spans_every_value(trend.stretch, periods, points)
+    :stretch_of_averages(trend) => trend.is_part_of(periods) and crosses_no_gap(trend, points)
+    :equal_averages(averages) => are_all_and_equal(averages, periods, points)
   }
 }
 
-spec fn are_all_and_equal(averages: [Average], averaged: [Period], points: [Point]) -> Bool {
+spec fn are_all_and_equal(averages: [Average], periods: [Period], points: [Point]) -> Bool {
   not averages.is_empty()
-    and identical(averages, averaged.filter_map(period => period.value))
-    and not series.has_different_values(averaged)
+    and identical(averages, periods.filter_map(period => period.value))
+    and not series.has_different_values(periods)
     and average.are_in_order(averages)
     and every mean in averages { mean.start + mean.count <= points.size }
 }
@@ -242,10 +244,10 @@ spec fn crosses_no_gap(trend: Trend<Average>, points: [Point]) -> Bool {
 }
 
 // Every recorded value is in one of the periods that it spans.
-pub spec fn spans_every_value(span: Stretch, averaged: [Period], points: [Point]) -> Bool {
-  span.start < span.end < averaged.size
-    and averaged[span.start].value is some(first)
-    and averaged[span.end].value is some(last)
+pub spec fn spans_every_value(span: Stretch, periods: [Period], points: [Point]) -> Bool {
+  span.start < span.end < periods.size
+    and periods[span.start].value is some(first)
+    and periods[span.end].value is some(last)
     and every position, point in points {
       if point.value is not none { first.start <= position < last.start + last.count }
     }
@@ -329,16 +331,16 @@ spec fn share_a_step(this: Stretch, that: Stretch) -> Bool {
 }
 
 // The facts tell of every step, of any missing data, and of the extremes if any values differ.
-pub spec fn leave_nothing_out(told: [Fact], points: [Point], averaged: [Period]) -> Bool {
-  (if averaged.is_empty() { tell_every_step(told, points) })
-    and tell_every_step_of_averages(told, averaged)
+pub spec fn leave_nothing_out(told: [Fact], points: [Point], periods: [Period]) -> Bool {
+  (if periods.is_empty() { tell_every_step(told, points) })
+    and tell_every_step_of_averages(told, periods)
     and tell_any_gaps(told, points)
     and tell_any_extremes(told, points)
 }
 
-spec fn tell_every_step_of_averages(told: [Fact], averaged: [Period]) -> Bool {
-  every index in 0..averaged.size {
-    if stretches.has_step(averaged, index) {
+spec fn tell_every_step_of_averages(told: [Fact], periods: [Period]) -> Bool {
+  every index in 0..periods.size {
+    if stretches.has_step(periods, index) {
       any fact in told {
         fact is :stretch_of_averages(trend) and trend.stretch.start <= index < trend.stretch.end
       }

@@ -9,11 +9,11 @@ pub fn first_blank(points: [Point]) -> Size? {
   points.find_where(point => point.period is not some(name) or name.is_blank())
 }
 
-// A period, as one point that has its name for a label and its average for a value.
+// A period, as one point that has its name for a label and its average, if any, for a value.
 pub type Period = Point<Average>
 
 // Returns no periods if the points name none, or if no two recorded values differ.
-pub fn averaged(points: [Point]) -> List<Period> {
+pub fn periods_in(points: [Point]) -> List<Period> {
   claim if series.all_finite(points) { result.is_empty() != are_averages_in_use(points) }
   claim result.is_empty() or are_the_periods(result, points)
   claim are_laid_over(result, points)

@@ -2,7 +2,7 @@ import ./samples { daily, monthly }
 
 // Writes each average as its total over its count, and where it starts.
 fn outline(points: [Point]) -> Text {
-  averaged(points)
+  periods_in(points)
     .map(period => match period.value {
       some(mean) => "{mean.period} {mean.total()}/{mean.count} at {mean.start}"
       none => "{period.label} none"
@@ -23,13 +23,14 @@ test "only neighbors with exactly the same name form a period" {
   expect outline(points) == "a 1/2 at 0; A 2/1 at 2; a  3/1 at 3; a 4/1 at 4"
 }
 
-test "nothing is averaged without periods, or if no two recorded values differ" {
-  expect averaged(monthly([1.0, 2.0])).is_empty()
-  expect averaged(daily([[0.0, none], [-0.0, 0.0]])).is_empty()
-  expect averaged(daily([[none]])).is_empty() and averaged([]).is_empty()
+test "nothing is periods without periods, or if no two recorded values differ" {
+  expect periods_in(monthly([1.0, 2.0])).is_empty()
+  expect periods_in(daily([[0.0, none], [-0.0, 0.0]])).is_empty()
+  expect periods_in(daily([[none]])).is_empty() and periods_in([]).is_empty()
 }
 
 test "averages are compared exactly, though their nearest floats are the same" {
-  periods = averaged(daily([[0.3333333333333333], [1.0, 0.0, 0.0], [0.5, 0.5, 1.0, 0.0, 0.0, 0.0]]))
+  periods =
+    periods_in(daily([[0.3333333333333333], [1.0, 0.0, 0.0], [0.5, 0.5, 1.0, 0.0, 0.0, 0.0]]))
   expect series.varies(periods[..2]) and not series.varies(periods[1..])
 }

@@ -3,7 +3,7 @@
 import ./change { Direction, amount_of, direction_of }
 import ./exact { Exact }
 import ./facts { Fact, Trend }
-import ./periods { Period }
+import ./periods { Period, averages_omit_values }
 import ./quantity { Quantity }
 import ./series { Point }
 import ./stretches { Stretch }
@@ -43,21 +43,21 @@ data Frame {
 data Weight { share: Exact = Exact.whole(0), start: Size = 0 }
 
 // Sorts the facts of a series, best first.
-pub fn rank(found: [Fact], points: [Point], averaged: [Period]) -> List<Fact> {
+pub fn rank(found: [Fact], points: [Point], periods: [Period]) -> List<Fact> {
   claim is_permutation(result, found)
   claim if facts.has_no_repeats(found) { facts.has_no_repeats(result) }
   claim every later in 0..result.size {
     every earlier in 0..later {
-      not (result[later] is :missing(_) and is_partial(result[earlier], points, averaged))
+      not (result[later] is :missing(_) and is_partial(result[earlier], points, periods))
     }
   }
 
-  frame = Frame.around(points, averaged)
+  frame = Frame.around(points, periods)
   weights = found.map(fact => weight_of(fact, frame))
   leader = find_leading_stretch(found, weights, frame)
   tiers = List.filled_by(found.size, index => tier_of(found[index], frame, leads: leader == index))
   prove every index, fact in found {
-    if is_partial(fact, points, averaged) { tiers[index] is :leading_stretch | :other_changes }
+    if is_partial(fact, points, periods) { tiers[index] is :leading_stretch | :other_changes }
   }
 
   order_of(tiers, weights).map(index => found[index])
@@ -176,20 +176,20 @@ fn weight_of_trend<V: Quantity>(trend: Trend<V>, frame: Frame) -> Weight {
   Weight { share, start: trend.stretch.start }
 }
 
-fn Frame.around(points: [Point], averaged: [Period]) -> Frame {
+fn Frame.around(points: [Point], periods: [Period]) -> Frame {
   claim if result.overall_span is some(span) {
-    if averaged.is_empty() {
+    if periods.is_empty() {
       facts.is_recorded_span(span, points)
     } else {
-      facts.is_recorded_span(span, averaged) and facts.spans_every_value(span, averaged, points)
+      facts.is_recorded_span(span, periods) and facts.spans_every_value(span, periods, points)
     }
   }
 
-  if averaged.is_empty() { return Frame.of(points, facts.recorded_span(points)) }
+  if periods.is_empty() { return Frame.of(points, facts.recorded_span(points)) }
   Frame {
-    ..Frame.of(averaged, facts.averaged_span(points, averaged)),
+    ..Frame.of(periods, facts.span_of_averages(points, periods)),
     charts_averages: true,
-    omits_values: periods.averages_omit_values(averaged, points),
+    omits_values: averages_omit_values(periods, points),
   }
 }
 
@@ -216,15 +216,15 @@ fn Weight.outweighs(self, other: Weight) -> Bool {
 }
 
 // Whether it's a stretch that leaves out some of the recorded values.
-pub spec fn is_partial(fact: Fact, points: [Point], averaged: [Period]) -> Bool {
-  if averaged.is_empty() {
+pub spec fn is_partial(fact: Fact, points: [Point], periods: [Period]) -> Bool {
+  if periods.is_empty() {
     fact is :stretch(trend)
       and series.has_no_gap(points, trend.stretch.start, trend.stretch.end)
       and not facts.is_recorded_span(trend.stretch, points)
   } else {
     fact is :stretch_of_averages(trend)
-      and series.has_no_gap(averaged, trend.stretch.start, trend.stretch.end)
-      and not facts.spans_every_value(trend.stretch, averaged, points)
+      and series.has_no_gap(periods, trend.stretch.start, trend.stretch.end)
+      and not facts.spans_every_value(trend.stretch, periods, points)
   }
 }
 

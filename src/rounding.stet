@@ -34,11 +34,11 @@ data Search { form: Form, beside: Places }
 pub fn Rounding.new(
   told: [Fact],
   points: [Point],
-  averaged: [Period],
+  periods: [Period],
   unit: Unit,
   change_unit: Unit?,
 ) -> Rounding {
-  (value_default, amount_default) = default_places(points, averaged, unit)
+  (value_default, amount_default) = default_places(points, periods, unit)
   value_places = if unit.places is none and value_default is none and not unit.shortens {
     Places {}
   } else {
@@ -71,8 +71,8 @@ fn usual_places(unit: Unit) -> Places {
 // The defaults for values and for amounts, which serve a unit that sets no places. An average's
 // digits may never end, so there are defaults just where averages are in use. They come from the
 // recorded values, though one that's shortened gives none to the values in full.
-fn default_places(points: [Point], averaged: [Period], unit: Unit) -> (Size?, Size?) {
-  if averaged.is_empty() { return (none, none) }
+fn default_places(points: [Point], periods: [Period], unit: Unit) -> (Size?, Size?) {
+  if periods.is_empty() { return (none, none) }
   var value_default: Size = 0, amount_default: Size = 0
   for point in points {
     value = point.value else continue

@@ -10,12 +10,12 @@ import ./series { Extremes, Level, Point }
 import ./stretches { Stretch }
 import ./units { Unit }
 import ./wording {
-  Wording, capitalized, list_averaged, list_points, list_runs, with_period, with_preposition,
+  Wording, capitalized, list_averages, list_points, list_runs, with_full_stop, with_preposition,
 }
 
 pub type Writer {
   points: [Point],
-  averaged: [Period],
+  periods: [Period],
   wording: read Wording,
   unit: read Unit,
   change_unit: Unit?,
@@ -29,19 +29,19 @@ data Subject { opening: Text, inner: Text }
 pub fn Writer.new(
   told: [Fact],
   points: [Point],
-  averaged: [Period],
+  periods: [Period],
   wording: Wording,
   unit: Unit,
   change_unit: Unit?,
 ) -> Writer {
-  rounding = Rounding(told, points, averaged, unit, change_unit)
-  Writer { points, averaged, wording, unit, change_unit, rounding }
+  rounding = Rounding(told, points, periods, unit, change_unit)
+  Writer { points, periods, wording, unit, change_unit, rounding }
 }
 
 // `earlier` has the facts that the paragraph has told so far.
 pub fn Writer.sentence(self, fact: Fact, earlier: [Fact]) -> Text {
   subject = if earlier.is_empty() { @named_subject() } else { @pronoun() }
-  with_period(match fact {
+  with_full_stop(match fact {
     :overall(trend) => overall(subject, trend.change.direction, @predicate(trend))
     :overall_of_averages(trend) =>
       overall(subject, trend.change.direction, @predicate_of_averages(trend))
@@ -169,14 +169,14 @@ fn Writer.constant(self, subject: Str, level: Level) -> Text {
 }
 
 fn Writer.equal_averages(self, subject: Str, averages: [Average]) -> Text {
-  names = list_averaged(averages, @wording.max_labels)
+  names = list_averages(averages, @wording.max_labels)
   "{subject} averaged {@value(averages[0])} {@during(names)}"
 }
 
 fn Writer.missing(self, positions: [Size]) -> Text {
   clause = "Data is missing for {list_runs(positions, @points, @wording.max_labels)}"
-  if @averaged.is_empty() { return clause }
-  gaps = list_runs(series.missing_positions(@averaged), @averaged, @wording.max_labels, "period")
+  if @periods.is_empty() { return clause }
+  gaps = list_runs(series.missing_positions(@periods), @periods, @wording.max_labels, "period")
   "{clause}, so there is no average for {gaps}"
 }
 

@@ -50,7 +50,8 @@ pub fn list_points(positions: [Size], points: [Point], most: LabelCount) -> Text
   )
 }
 
-pub fn list_averaged(averages: [Average], most: LabelCount) -> Text {
+// Names each average by its period, as in "May, July and 2 other periods".
+pub fn list_averages(averages: [Average], most: LabelCount) -> Text {
   named = averages.first_items(most)
   list_with_others(named.map(mean => mean.period), averages.size - named.size, "period")
 }
@@ -96,8 +97,8 @@ pub fn capitalized(phrase: Str) -> Text {
   "{unicode.title_char(initial)}{phrase[initial.utf8_size()..]}"
 }
 
-// An abbreviation's period serves for the sentence too.
-pub fn with_period(clause: Str) -> Text {
+// An abbreviation's full stop serves for the sentence too.
+pub fn with_full_stop(clause: Str) -> Text {
   if clause.ends_with(".") { clause } else { "{clause}." }
 }
 

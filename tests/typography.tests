@@ -26,7 +26,7 @@ fn every_sentence(options: Options, label: Str, period: Text? = none) -> List<Te
   texts
 }
 
-test "each sentence ends in one period, whichever words are abbreviated" {
+test "each sentence ends in one full stop, whichever words are abbreviated" {
   options = Options {
     wording: Wording { subject: each("rain", "rain in the U.S.", "U.S. rain") },
     unit: Unit { suffix: each("", " ins."), singular_suffix: each(" inch", " in.") },
@@ -90,7 +90,7 @@ fn with_suffix(suffix: Str, has_periods: Bool) -> Text {
   narrate.describe(points, Options { max_sentences: 9, unit, change_unit: unit }).text()
 }
 
-// Puts the suffix in place of each "@". If it ends in a period, that also ends a sentence.
+// Puts the suffix in place of each "@". If it ends in a full stop, that also ends a sentence.
 fn filled(text: Str, suffix: Str) -> Text {
   text.replace("@.", if suffix.ends_with(".") { "@" } else { "@." }).replace("@", suffix)
 }
