@@ -36,4 +36,3 @@ None.
 - A unit takes its default places even if no average is shown or no period has one, and the values in a period with no average count toward them.
 - If a number in full would read the same as a shortened one, it's the number in full that gets more places, until it differs from the other at one place. Two close shortened values never add places to the numbers in full.
 - Any Unicode space at the start of a suffix, such as a no-break one, serves as the space after "million". An empty suffix gets none.
-- Even at the series' start or end, a period that has a recorded value but no average is missing data that rules out an overall change, so the best stretch that goes the averages' way can rank ahead of the others.

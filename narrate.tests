@@ -117,6 +117,13 @@ test "a change from zero or below has no percentage, even if the unit is one" {
   expect headline(monthly([-2.0, -4.0]), rate) == "The value fell from -2% in Jan to -4% in Feb."
 }
 
+test "a computed value that's nearly zero has a percentage, unless the caller rounds it" {
+  value = 0.1 + 0.2 - 0.3
+  options = Options { unit: Unit { places: each(none, 0, 2) } }
+  expect headline(monthly([value, 5.0]), options).contains(" 9,007,199,254,740,991,416.7%,")
+  expect not headline(monthly([(value * 100.0).round() / 100.0, 5.0]), options).contains("%")
+}
+
 test "ties are acknowledged, and all have their positions even when some aren't named" {
   points = monthly([9.0, 1.0, 9.0, 1.0, 9.0, 9.0, 9.0])
   sentence = describe(points, Options { max_sentences: 1 }).sentences[0]

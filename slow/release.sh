@@ -24,14 +24,9 @@ stet new app tool empty > /dev/null
 cd app
 stet add "$package" charts/narrate
 
-# Each of the README's examples prints what it shows. One with no main borrows the first's import.
+# Each of the README's examples prints what it shows.
 for n in $(seq "$(grep -c '^```stet$' "$package/README.md")"); do
   block stet "$n" > src/main.stet
-  if ! grep -q '^fn main' src/main.stet; then
-    printf '%s\n\nfn main() {\n%s\n}\n' \
-      "$(block stet 1 | grep '^import ')" "$(block stet "$n" | sed 's/^./  &/')" > src/main.stet
-  fi
-
   release_and_run
   block text "$n" | diff - "$folder/printed"
 done

@@ -64,6 +64,14 @@ test "a change doesn't lead if it passes over values in a period with no average
     == "The value doubled from an average of 15 in Jan to an average of 30 in Feb."
 }
 
+test "a headline keeps its trend if an unfinished period is left out" {
+  finished: List<List<F64?>> = [[10.0, 10.0], [20.0, 20.0], [30.0, 30.0]]
+  expect headline(daily(finished + [[40.0, none]]), usual)
+    .starts_with("Among the recorded values, the value was highest ")
+  expect headline(daily(finished), usual)
+    == "The value tripled from an average of 10 in Jan to an average of 30 in Mar."
+}
+
 test "equal averages aren't called steady" {
   periods: List<List<F64?>> = [[10.0, 30.0], [25.0, 15.0], [40.0, 60.0], [22.0, 18.0]]
   expect paragraph(daily(periods), Options { ..usual, max_sentences: 5 })
