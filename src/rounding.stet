@@ -111,8 +111,6 @@ fn is_coarse(number: Exact, places: Size) -> Bool {
 
   shown = number.rounded(places)
   prove exact.is_nearest(shown.top(), number.top() * big.power(10, places), number.bottom())
-  prove if number.top() == 0 { shown.top() == 0 }
-  prove big.power(10, places + 1) == 10 * big.power(10, places)
   prove if -10 < shown.top() < 10 {
     -9 * number.bottom() <= shown.top() * number.bottom() <= 9 * number.bottom()
   }
