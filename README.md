@@ -104,7 +104,7 @@ Write `subject` as it reads in the middle of a sentence. Where it's the first th
 
 ## How it chooses
 
-The series is divided into stretches that rise, fall or hold exactly steady. A gap always ends one. A slight, brief setback doesn't, and the sentence then adds "though not at every step". There's also an overall change, from the first recorded value to the last, unless a gap lies between them.
+The series is divided into stretches that rise, fall or hold exactly steady. A gap always ends one. A slight, brief setback doesn't, and the sentence then adds "though not at every step". There's also an overall change, from the first recorded value to the last, unless a gap lies between them. If one stretch runs all that way, it serves as the overall change.
 
 Where averages are in use, the changes are found and ranked as if each period were one point, with its average as its value. If a period with no average holds a recorded value, that too is missing data that rules out an overall change, even at the series' start or end.
 
@@ -150,7 +150,7 @@ With `unit: Unit { prefix: "$", shortens: true }`, 3,456,789.5 is "about $3.5 mi
 - The figure is rounded to one place, with a tie away from zero, and a final ".0" is dropped. It says "about" just if it isn't exact.
 - One that rounds up to 1,000 takes the next word. There's none after trillion.
 - The word comes before the suffix, with a space added if the suffix begins without one, as in "750 trillion kg". A suffix that begins with "/" gets none, as in "3 million/day". `singular_suffix` is never used after it.
-- A number under a million is written in full, as "Rounding" says, and `places` applies only to those. Its true size decides, so 999,999.6 with 0 `places` is "about 1,000,000".
+- A number under a million is written in full, as "Rounding" says, and `places` applies only to such numbers. Its true size decides, so 999,999.6 with 0 `places` is "about 1,000,000".
 - A `change_unit` has its own `shortens`, for its amounts. Percentages are never shortened.
 
 **One place isn't always enough.** If two different values that are shown would get the same figure, or the figures wouldn't bear out a word like "doubled", all of the description's shortened values get the fewest places that will do, less any final zeros. So you'll read "rose from 1.21 million to 1.24 million", or even "from 1 million to 1.000001 million".
